@@ -1,0 +1,20 @@
+# Notes
+
+## Open questions
+SPEC.md leaves these open. Each says what the program does today.
+- **What is a gap's length?** The calendar days strictly between two working days. Days off count, and so do the days that a released actor would spend traveling.
+- **Is release a duty or a choice?** An actor is released whenever the gap meets the minimum and leaves at least one day at home, even if the trip costs more than waiting would.
+- **Is waiting paid on the company's days off?** Only if the contract says so.
+- **What does it mean to use an unavailable actor?** To have them work or travel on that date. They may be kept waiting through it.
+- **What if the given schedule already uses an unavailable actor?** It's drawn and costed as given, with a warning. The suggested swap adds no such clash, but needn't cure one.
+
+## Rules that must always hold
+1. Each actor has exactly one status on each day, and works on just the days that have one of their scenes.
+2. The totals match the bars to the cent.
+3. Nobody is released unless the gap meets their contract's minimum.
+4. Nobody is expected on set without their contract's days to travel there.
+5. A suggested swap never moves a locked day.
+6. A suggested swap never uses an unavailable actor.
+7. The suggested swap saves what the chart says, and no allowed swap saves more.
+
+## Other rules
