@@ -1,0 +1,36 @@
+// What a contract says: what each kind of day pays, and when a gap is long enough for release.
+
+pub type Cents = Int where it >= 0
+
+// What an actor is doing on one day.
+pub type Status =
+  | off       // not yet started, or finished
+  | work
+  | travel
+  | wait      // held between two working days, and paid for it
+  | rest      // held over one of the company's days off, without pay
+  | released  // at home between two working days
+
+pub data Contract {
+  work_rate: Cents,
+  wait_rate: Cents,
+  travel_rate: Cents = 0,
+  travel_days: Size = 0,  // each way
+  release_gap: Size? = none,  // the shortest gap that allows release, or none if no gap does
+  pays_days_off: Bool = false,
+}
+
+pub fn Contract.rate(self, status: Status) -> Cents {
+  match status {
+    :work => @work_rate
+    :travel => @travel_rate
+    :wait => @wait_rate
+    :off | :rest | :released => 0
+  }
+}
+
+// `gap` counts the calendar days strictly between two working days. One that the trip home and back
+// would use up isn't a release, whatever the minimum is.
+pub fn Contract.releases(self, gap: Int) -> Bool {
+  @release_gap is some(minimum) and gap >= minimum and gap > 2 * @travel_days
+}
