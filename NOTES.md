@@ -18,3 +18,6 @@ SPEC.md leaves these open. Each says what the program does today.
 7. The suggested swap saves what the chart says, and no allowed swap saves more.
 
 ## Other rules
+- A scene's cast is matched to the cast list without regard to case. Scene ids have to match exactly.
+- An actor who is in several of a day's scenes is paid for that day once.
+- The calendar begins and ends with room for the longest trip in any contract.

@@ -16,7 +16,7 @@ pub data Contract {
   wait_rate: Cents,
   travel_rate: Cents = 0,
   travel_days: Size = 0,  // each way
-  release_gap: Size? = none,  // the shortest gap that allows release, or none if no gap does
+  release_gap: Int? = none,  // the shortest gap that allows release, or none if no gap does
   pays_days_off: Bool = false,
 }
 

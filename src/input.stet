@@ -1,0 +1,153 @@
+// Reads a production's JSON file, and refuses one that could be costed wrongly.
+import json { Json }
+import time
+import unicode
+import ./contract { Contract }
+import ./schedule { Absence, Actor, Schedule, Shoot }
+
+type Amount = Decimal(2)
+type Rate = Amount where it >= 0, "can't be negative"
+type Days = Int where it >= 1, "must be at least 1"
+type Name = Text where not unicode.trim(it).is_empty(), "can't be blank"
+
+data Production is Json {
+  title: Text = "Cast working days",
+  currency: Text = "$",
+  cast: List<CastEntry>,
+  scenes: List<SceneEntry>,
+  days: List<DayEntry>,
+}
+
+data CastEntry { name: Name, role: Text = "", contract: Terms, unavailable: List<Dates> = [] }
+data SceneEntry { id: Name, cast: List<Text> }
+data DayEntry { date: time.Date, scenes: List<Text>, locked: Bool = false }
+data Travel { days: Days, rate: Rate }
+
+data Terms {
+  work_rate: Rate,
+  wait_rate: Rate,
+  travel: Travel?,
+  release_gap: Days?,
+  pays_days_off: Bool = false,
+}
+
+// One date, or an ISO 8601 interval such as 2027-03-01/2027-03-05.
+type Dates { first: time.Date, last: time.Date }
+
+Dates is Shown {
+  fn text(self) -> Text { "{@first}/{@last}" }
+}
+
+Dates is FromText {
+  misfit = "must be a date, or two in order, as in 2027-03-01/2027-03-05"
+
+  fn read(text: Str) -> Dates? {
+    (start, end) = text.cut('/')
+    first = try time.Date.read(start)
+    last = try time.Date.read(end else start)
+    if first <= last { Dates { first, last } } else { none }
+  }
+}
+
+pub data Invalid { message: Text }
+
+pub fn read_schedule(source: [u8]) -> Schedule {
+  // A misspelled term would silently change the costs, so unknown fields are refused.
+  production = json.decode_strict<Production>(source) catch e {
+    fail Invalid { message: e.public_message() }
+  }
+
+  (first_date, day_count) = calendar_for(production)
+  scene_casts = scene_casts_of(production)
+
+  var days = List.filled_by<Shoot?>(day_count, _ => none)
+  for entry in production.days {
+    edit day = days[time.days_between(first_date, entry.date)]
+    if day is not none { fail Invalid { message: "{entry.date} is listed twice" } }
+    day = shoot_of(entry, scene_casts)
+  }
+
+  actors = production.cast.map(entry => actor_of(entry, first_date))
+  if not can_be_added_up(actors, day_count) {
+    fail Invalid { message: "the rates are too large to add up" }
+  }
+
+  Schedule { title: production.title, currency: production.currency, first_date, actors, days }
+}
+
+// Returns the first date and the number of days. There's room at both ends for the longest trip,
+// whoever a swap might bring to the first or last shooting day.
+fn calendar_for(production: Production) -> (time.Date, Size) {
+  dates = production.days.map(entry => entry.date)
+  (some(first_shoot), some(last_shoot)) = (dates.min(), dates.max())
+    else fail Invalid { message: "there are no shooting days" }
+
+  margin = production.cast.filter_map(entry => entry.contract.travel?.days).max() else 0
+  (some(first), some(last)) = (first_shoot.plus_days(-margin), last_shoot.plus_days(margin))
+    else fail Invalid { message: "the travel days run off the calendar" }
+
+  (first, time.days_between(first, last) + 1)
+}
+
+// Returns the actors in each scene, by the scene's id.
+fn scene_casts_of(production: Production) -> Map<Text, List<Size>> {
+  var actors = Map<Text, Size>()
+  for actor, entry in production.cast {
+    key = unicode.name_key(entry.name)
+    if actors.has(key) {
+      fail Invalid { message: `"` + entry.name + `" is in the cast twice` }
+    }
+
+    actors[key] = actor
+  }
+
+  var casts = Map<Text, List<Size>>()
+  for scene in production.scenes {
+    if casts.has(scene.id) { fail Invalid { message: "scene {scene.id} is listed twice" } }
+    casts[scene.id] = scene.cast.map(name => {
+      actors.get(unicode.name_key(name))
+        else fail Invalid { message: "scene {scene.id} needs \"{name}\", who isn't in the cast" }
+    })
+  }
+
+  casts
+}
+
+fn shoot_of(entry: DayEntry, scene_casts: Map<Text, List<Size>>) -> Shoot {
+  var cast = Set<Size>()
+  for id in entry.scenes {
+    scene_cast = scene_casts.get(id)
+      else fail Invalid { message: "{entry.date} has scene {id}, which isn't in the scenes" }
+    cast.extend(scene_cast)
+  }
+
+  Shoot { scenes: entry.scenes, cast: cast.keys(), is_locked: entry.locked }
+}
+
+fn actor_of(entry: CastEntry, first_date: time.Date) -> Actor {
+  terms = entry.contract
+  contract = Contract {
+    work_rate: terms.work_rate.units,
+    wait_rate: terms.wait_rate.units,
+    travel_rate: if terms.travel is some(travel) { travel.rate.units } else { 0 },
+    travel_days: terms.travel?.days else 0,
+    release_gap: terms.release_gap,
+    pays_days_off: terms.pays_days_off,
+  }
+
+  absences = entry.unavailable.map(dates => Absence {
+    first: time.days_between(first_date, dates.first),
+    last: time.days_between(first_date, dates.last),
+  })
+
+  Actor { name: entry.name, role: entry.role, contract, absences }
+}
+
+// No total, in any order of the days, can be more than every rate paid on every day.
+fn can_be_added_up(actors: [Actor], day_count: Size) -> Bool {
+  daily: i128 = actors.sum(actor => {
+    i128(actor.contract.work_rate) + actor.contract.wait_rate + actor.contract.travel_rate
+  })
+
+  daily <= Int.max_value() / day_count
+}

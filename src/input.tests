@@ -1,0 +1,71 @@
+const sample: Str = embed "../test/data/two-actors.json"
+
+fn refusal(old_text: Str, new_text: Str) -> Text {
+  _ = read_schedule(sample.replace(old_text, new_text)) catch e { return e.message }
+  "accepted"
+}
+
+test "days go in date order, with room for travel, and each actor is in a day's cast once" {
+  schedule = read_schedule(sample)
+  expect "{schedule.first_date}" == "2027-02-27"
+  expect schedule.days == [
+    none,
+    Shoot { scenes: ["1"], cast: [0] },
+    none,
+    Shoot { scenes: ["1", "2A"], cast: [0, 1], is_locked: true },
+    none,
+  ]
+  expect schedule.rows().map(row => row.total()) == [200_010, 1000]
+}
+
+test "each term of a contract is read" {
+  expect read_schedule(sample).actors[1] == Actor {
+    name: "Bo",
+    role: "Guard",
+    contract: Contract {
+      work_rate: 900,
+      wait_rate: 800,
+      travel_rate: 50,
+      travel_days: 1,
+      release_gap: 7,
+      pays_days_off: true,
+    },
+    absences: [Absence { first: -26, last: 2 }, Absence { first: 4, last: 4 }],
+  }
+}
+
+test "names that are repeated or unknown are refused" {
+  expect refusal(`"name": "Bo"`, `"name": "zoë"`) == `"zoë" is in the cast twice`
+  expect refusal(`["Bo",`, `["Al",`) == `scene 2A needs "Al", who isn't in the cast`
+  expect refusal(`"id": "2A"`, `"id": "1"`) == "scene 1 is listed twice"
+  expect refusal(`["1"]`, `["3"]`) == "2027-02-28 has scene 3, which isn't in the scenes"
+  expect refusal("2027-02-28", "2027-03-02") == "2027-03-02 is listed twice"
+}
+
+test "a term that's misspelled or out of range is refused" {
+  expect refusal("release_gap", "release")
+    == `"cast[1].contract.release": line 6: the name at column 9 isn't allowed here. Did you mean release_gap?`
+  expect refusal("1000.05", "1000.055")
+    == `"cast[0].contract.work_rate": must have at most 2 digits after the point`
+  expect refusal("1000.05", "-1") == `"cast[0].contract.work_rate": can't be negative`
+  expect refusal(`: 7`, `: 0`) == `"cast[1].contract.release_gap": must be at least 1`
+  expect refusal("2027-02-01/", "2027-04-01/")
+    == `"cast[1].unavailable[0]": must be a date, or two in order, as in 2027-03-01/2027-03-05`
+  expect refusal("2027-02-28", "2027-02-29") == `"days[1].date": must be a date, such as 2026-01-02`
+  expect refusal("1000.05", "90000000000000000") == "the rates are too large to add up"
+  expect refusal(`"days": 1`, `"days": 9223372036854775807`)
+    == "the travel days run off the calendar"
+}
+
+test "a schedule needs a shooting day" {
+  expect read_schedule(`{"cast": [], "scenes": [], "days": []}`) fails Invalid {
+    message: "there are no shooting days",
+  }
+}
+
+test "damaged input is read or refused, and never panics" (position: u16, new_byte: u8?) {
+  var source = copy sample.bytes
+  index = Int(position) % source.size
+  if new_byte is some(byte) { source[index] = byte } else { source.truncate(index) }
+  _ = read_schedule(source) catch _ { return }
+}
