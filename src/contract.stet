@@ -4,7 +4,7 @@ pub type Cents = Int where it >= 0
 
 // What an actor is doing on one day.
 pub type Status =
-  | off       // not yet started, or finished
+  | off  // not yet started, or finished
   | work
   | travel
   | wait      // held between two working days, and paid for it
@@ -15,7 +15,7 @@ pub data Contract {
   work_rate: Cents,
   wait_rate: Cents,
   travel_rate: Cents = 0,
-  travel_days: Size = 0,  // each way
+  travel_days: Size = 0,     // each way
   release_gap: Int? = none,  // the shortest gap that allows release, or none if no gap does
   pays_days_off: Bool = false,
 }

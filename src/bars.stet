@@ -1,0 +1,111 @@
+// Draws an actor's row: their name, a bar for each band, and the figures at the side.
+import markup
+import ./contract { Status }
+import ./layout { Column, Layout, caption_size, margin, row_height, text_width }
+import ./row { Band, Row }
+import ./schedule { Schedule }
+import ./wording
+
+// The height also tells the statuses apart, so that the chart still reads in black and white.
+data Look { label: Str, height: Int }
+
+table look(status: Status) -> Look {
+  :work     => Look { label: "Working", height: 26 }
+  :travel   => Look { label: "Travel", height: 18 }
+  :wait     => Look { label: "Waiting", height: 18 }
+  :rest     => Look { label: "Held on a day off, unpaid", height: 6 }
+  :released => Look { label: "Released", height: 14 }
+  :off      => Look { label: "Not engaged", height: 0 }
+}
+
+pub fn actor_row(layout: Layout, schedule: Schedule, actor: Size, row: Row, top: Int) -> Html {
+  person = schedule.actors[actor]
+  name_y = if person.role.is_empty() { 24 } else { 17 }
+  bars = row.bands.filter(band => band.status != :off).map(band => bar(layout, schedule, band))
+  """
+    <g class="actor" transform="translate(0 {top})">
+    <text class="name" x="{margin}" y="{name_y}">{person.name}</text>
+    <text class="note" x="{margin}" y="31">{person.role}</text>
+    {bars}{figures(layout, schedule.currency, row)}{rule(layout, row_height)}
+    </g>
+
+    """
+}
+
+// The whole cast's figures are those of all its bars together.
+pub fn totals_row(layout: Layout, currency: Str, everyone: Row, top: Int) -> Html {
+  """
+    <g class="totals" transform="translate(0 {top})">
+    {rule(layout, 0)}<text class="name" x="{margin}" y="24">Whole cast</text>
+    {figures(layout, currency, everyone)}</g>
+
+    """
+}
+
+pub fn headings(layout: Layout, y: Int) -> List<Html> {
+  Column.all.map<Html>(column => """
+    <text class="heading end" x="{layout.column_right(column)}" y="{y}">{column.heading}</text>
+
+    """)
+}
+
+fn rule(layout: Layout, y: Int) -> Html {
+  "<line class='rule' x1='{margin}' y1='{y}' x2='{layout.right()}' y2='{y}'/>"
+}
+
+fn bar(layout: Layout, schedule: Schedule, band: Band) -> Html {
+  x = layout.day_left(band.start) + 1
+  width = band.days() * layout.day_width - 2
+  cost = wording.money(schedule.currency, band.cost)
+  first = wording.short_date(schedule.date(band.start))
+  days = wording.day_count(band.days())
+  """
+    <g class="{band.status.name}"><title>{look(band.status).label}: {days} from {first}, {cost}</title>
+    {shape(band.status, x, row_height / 2, width)}
+    <text x="{x + width / 2}" y="{row_height / 2 + 3}">{caption(band, schedule.currency, width)}</text></g>
+
+    """
+}
+
+fn shape(status: Status, x: Int, middle: Int, width: Int) -> Html {
+  height = look(status).height
+  "<rect x='{x}' y='{middle - height / 2}' width='{width}' height='{height}' rx='3'/>"
+}
+
+fn caption(band: Band, currency: Str, width: Int) -> Text {
+  match band.status {
+    :work | :travel | :wait => wording.short_money(currency, band.cost)
+    :released => {
+      in_full = "released for {wording.day_count(band.days())}"
+      if text_width(in_full, caption_size) < width { in_full } else { "rel." }
+    }
+    :rest | :off => ""
+  }
+}
+
+fn figures(layout: Layout, currency: Str, row: Row) -> List<Html> {
+  Column.all.map(column => {
+    x = layout.column_right(column)
+    match column {
+      :work => cost_and_days(x, currency, row, :work)
+      :travel => cost_and_days(x, currency, row, :travel)
+      :wait => cost_and_days(x, currency, row, :wait)
+      :released => figure(x, "released-days", wording.day_count(row.days(:released)))
+      :total => figure(x, "total", wording.money(currency, row.total()))
+    }
+  })
+}
+
+fn figure(x: Int, kind: Str, text: Str) -> Html {
+  "<text class='end {kind}' x='{x}' y='24'>{text}</text>\n"
+}
+
+fn cost_and_days(x: Int, currency: Str, row: Row, status: Status) -> Html {
+  days = row.days(status)
+  if days == 0 { return figure(x, "nothing", "–") }
+  """
+    <text class="end {status.name}-cost" x="{x}" y="17">{wording.money(currency, row.cost(status))}</text>
+    <text class="end note" x="{x}" y="31">{wording.day_count(days)}</text>
+
+    """
+}

@@ -1,0 +1,48 @@
+// Puts the whole chart together as an SVG image.
+import markup
+import ./bars
+import ./layout { Layout, margin, row_height, text_width }
+import ./row { Row }
+import ./schedule { Schedule }
+import ./wording
+
+const style: Html = embed "style.html"
+const rows_top = 120
+
+pub fn draw(schedule: Schedule) -> Text {
+  rows = schedule.rows()
+  everyone = Row { bands: rows.flat_map(row => row.bands) }
+  layout = Layout.of(schedule, everyone.total())
+
+  var parts = bars.headings(layout, rows_top - 8), top = rows_top
+  for actor, row in rows {
+    parts.push(bars.actor_row(layout, schedule, actor, row, top))
+    top += row_height
+  }
+
+  parts.push(bars.totals_row(layout, schedule.currency, everyone, top))
+  top += row_height
+
+  subtitle = summary(schedule, everyone)
+  widest_line = max(text_width(schedule.title, 26), text_width(subtitle, 14))
+  width = max(layout.right(), margin + widest_line) + margin
+  height = top + margin
+  image: Html = """
+    <svg xmlns="http://www.w3.org/2000/svg" width="{width}" height="{height}" viewBox="0 0 {width} {height}">
+    <title>{schedule.title}</title>
+    {style}<rect class="paper" width="{width}" height="{height}"/>
+    <text class="title" x="{margin}" y="52">{schedule.title}</text>
+    <text class="summary" x="{margin}" y="76">{subtitle}</text>
+    {parts}</svg>
+
+    """
+
+  image.xml()
+}
+
+fn summary(schedule: Schedule, everyone: Row) -> Text {
+  shoots = schedule.days.count(day => day is not none).with_noun("shooting day", "shooting days")
+  total = wording.money(schedule.currency, everyone.total())
+  waiting = wording.money(schedule.currency, everyone.cost(:wait))
+  "Over {shoots} the cast costs {total}, of which {waiting} pays for waiting."
+}

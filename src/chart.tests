@@ -1,0 +1,36 @@
+import ./input
+
+const example: Str = embed "../examples/salt-harbor.json"
+
+fn between(text: Str, start: Str, end: Str) -> List<Str> {
+  text.split_text(start).list()[1..].map(rest => rest.cut_text(end).0)
+}
+
+// Adds up the amounts that are the whole text of an element.
+fn cents_in(svg: Str) -> Int {
+  between(svg, ">$", "<").sum(amount => {
+    (whole, cents) = amount.cut('.')
+    "{whole.replace(",", "")}{cents else "00"}".to_int() else panic("that's an amount")
+  })
+}
+
+fn total_in(row: Str) -> Int { cents_in(between(row, "class='end total'", "\n")[0]) }
+
+test "the totals are the sums of the amounts that are written on the bars" {
+  svg = draw(input.read_schedule(example))
+  rows = between(svg, `<g class="actor"`, "\n</g>")
+  expect rows.size == 8
+  for row in rows {
+    expect between(row, "<g class=", "</g>").sum(cents_in) == total_in(row)
+  }
+
+  expect total_in(between(svg, `<g class="totals"`, "</g>")[0]) == rows.sum(total_in)
+
+  // Worked by hand: 5 days at 1,246.50, 1 waiting at 623.25, and 4 traveling at 400.
+  expect total_in(rows[3]) == 845_575
+}
+
+test "markup in a name is drawn as text" {
+  svg = draw(input.read_schedule(example.replace("Mara Quinn", `<b>A & \u0001B`)))
+  expect svg.contains(">&lt;b&gt;A &amp; \u{fffd}B</text>")
+}

@@ -1,0 +1,23 @@
+<style>
+text { font: 13px "Helvetica Neue", Helvetica, Arial, "Liberation Sans", sans-serif; fill: #1f2933 }
+.paper { fill: #fffefb }
+.title { font-size: 24px; font-weight: bold }
+.summary { font-size: 14px; fill: #52606d }
+.name, .total, .totals text { font-weight: bold }
+text.note, .totals .note { font-size: 11px; font-weight: normal; fill: #66727f }
+.heading { font-size: 11px; font-weight: bold; fill: #52606d }
+.end { text-anchor: end }
+.nothing { fill: #9aa5b1 }
+.wait-cost { fill: #a85400; font-weight: bold }
+.released-days { fill: #52606d }
+.rule { stroke: #e4e2db }
+.totals .rule { stroke: #1f2933 }
+.work text, .travel text, .wait text, .released text { font-size: 9px; text-anchor: middle }
+.work rect { fill: #1d4466 }
+.work text { fill: #fff }
+.travel rect { fill: #a9d3ec }
+.wait rect { fill: #f7ab3d }
+.rest rect { fill: #f5d9a8 }
+.released rect { fill: #eef7f0; stroke: #4f9a6a; stroke-dasharray: 3 2 }
+.released text { fill: #2c6b43 }
+</style>
