@@ -49,6 +49,12 @@ pub fn headings(layout: Layout, y: Int) -> List<Html> {
     """)
 }
 
+pub fn label(status: Status) -> Str { look(status).label }
+
+pub fn swatch(status: Status, width: Int) -> Html {
+  "<g class='{status.name}'>{shape(status, 0, 0, width)}</g>"
+}
+
 fn rule(layout: Layout, y: Int) -> Html {
   "<line class='rule' x1='{margin}' y1='{y}' x2='{layout.right()}' y2='{y}'/>"
 }
@@ -60,7 +66,7 @@ fn bar(layout: Layout, schedule: Schedule, band: Band) -> Html {
   first = wording.short_date(schedule.date(band.start))
   days = wording.day_count(band.days())
   """
-    <g class="{band.status.name}"><title>{look(band.status).label}: {days} from {first}, {cost}</title>
+    <g class="{band.status.name}"><title>{label(band.status)}: {days} from {first}, {cost}</title>
     {shape(band.status, x, row_height / 2, width)}
     <text x="{x + width / 2}" y="{row_height / 2 + 3}">{caption(band, schedule.currency, width)}</text></g>
 

@@ -1,20 +1,25 @@
 // Puts the whole chart together as an SVG image.
 import markup
 import ./bars
+import ./calendar
 import ./layout { Layout, margin, row_height, text_width }
+import ./legend
 import ./row { Row }
 import ./schedule { Schedule }
 import ./wording
 
 const style: Html = embed "style.html"
-const rows_top = 120
+const calendar_top = 104
 
 pub fn draw(schedule: Schedule) -> Text {
   rows = schedule.rows()
   everyone = Row { bands: rows.flat_map(row => row.bands) }
   layout = Layout.of(schedule, everyone.total())
 
-  var parts = bars.headings(layout, rows_top - 8), top = rows_top
+  var top = calendar_top + calendar.header_height(schedule)
+  var parts = calendar.columns(layout, schedule, calendar_top + 16, top + rows.size * row_height)
+  parts.push(calendar.header(layout, schedule, calendar_top))
+  parts.extend(bars.headings(layout, top - 8))
   for actor, row in rows {
     parts.push(bars.actor_row(layout, schedule, actor, row, top))
     top += row_height
@@ -23,9 +28,13 @@ pub fn draw(schedule: Schedule) -> Text {
   parts.push(bars.totals_row(layout, schedule.currency, everyone, top))
   top += row_height
 
+  (key, key_right) = legend.draw(top + 24)
+  parts.extend(key)
+  top += 36
+
   subtitle = summary(schedule, everyone)
   widest_line = max(text_width(schedule.title, 26), text_width(subtitle, 14))
-  width = max(layout.right(), margin + widest_line) + margin
+  width = max(max(layout.right(), key_right), margin + widest_line) + margin
   height = top + margin
   image: Html = """
     <svg xmlns="http://www.w3.org/2000/svg" width="{width}" height="{height}" viewBox="0 0 {width} {height}">

@@ -34,3 +34,15 @@ test "markup in a name is drawn as text" {
   svg = draw(input.read_schedule(example.replace("Mara Quinn", `<b>A & \u0001B`)))
   expect svg.contains(">&lt;b&gt;A &amp; \u{fffd}B</text>")
 }
+
+test "the calendar names its months, numbers its shooting days and marks the locked ones" {
+  header = between(draw(input.read_schedule(example)), `<g class="calendar"`, "\n</g>")[0]
+  months = between(header, `class="month"`, "</text>").filter_map(text => text.cut('>').1)
+  expect months.filter(month => not month.is_empty()) == ["Feb", "March 2027"]
+
+  shoots = between(header, "<g><title>", "</g>")
+  expect shoots.size == 17
+  expect shoots[7].starts_with("Day 8: scenes 12A, 15, 22<")
+  locked = shoots.filter(shoot => shoot.contains("padlock")).map(shoot => shoot.cut(':').0)
+  expect locked == ["Day 1", "Day 9", "Day 10", "Day 17"]
+}

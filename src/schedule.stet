@@ -25,6 +25,11 @@ pub fn Schedule.date(self, day: Size) -> time.Date {
   @first_date.plus_days(day) else panic("each day of the calendar has a date")
 }
 
+// Shooting days are numbered from 1, as on a call sheet.
+pub fn Schedule.shooting_number(self, day: Size) -> Int {
+  @days[..day].count(earlier => earlier is not none) + 1
+}
+
 pub fn Schedule.statuses(self, actor: Size) -> List<Status> {
   // An actor works on just the days whose cast they're in.
   claim result.size == @days.size

@@ -20,4 +20,11 @@ text.note, .totals .note { font-size: 11px; font-weight: normal; fill: #66727f }
 .rest rect { fill: #f5d9a8 }
 .released rect { fill: #eef7f0; stroke: #4f9a6a; stroke-dasharray: 3 2 }
 .released text { fill: #2c6b43 }
+.day-on { fill: none; stroke: #efede6 }
+.day-off { fill: #f3f1ea; stroke: #efede6 }
+.month { font-size: 12px; font-weight: bold }
+.date, .number, .small { text-anchor: middle }
+.number { font-size: 11px; font-weight: bold; fill: #1d4466 }
+.small { font-size: 9px; fill: #66727f }
+.padlock { fill: #1f2933 }
 </style>

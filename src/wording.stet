@@ -13,6 +13,14 @@ pub fn short_money(currency: Str, cents: Int) -> Text { money(currency, cents).t
 
 pub fn day_count(days: Int) -> Text { days.with_noun("day", "days") }
 
+pub fn scenes(ids: [Text]) -> Text {
+  match ids {
+    [] => "no scenes"
+    [id] => "scene {id}"
+    else => "scenes {ids.join(", ")}"
+  }
+}
+
 pub fn date(pattern: Str, day: time.Date) -> Text { zone.format(pattern, day.start_of_day()) }
 
 pub fn short_date(day: time.Date) -> Text { date("%a %-d %b", day) }

@@ -1,0 +1,26 @@
+// Draws the key to the bars and the marks.
+import markup
+import ./bars
+import ./calendar
+import ./contract { Status }
+import ./layout { margin, text_width }
+
+const symbol_width = 26
+const statuses: List<Status> = [:work, :travel, :wait, :rest, :released]
+
+// Returns the legend and where it ends on the right.
+pub fn draw(middle: Int) -> (List<Html>, Int) {
+  var entries = statuses.map(status => (bars.swatch(status, symbol_width), bars.label(status)))
+  entries.push((calendar.padlock(symbol_width - 8, 4), "Locked day"))
+
+  var parts = List<Html>(), x = margin
+  for (symbol, label) in entries {
+    parts.push("""
+      <g transform="translate({x} {middle})">{symbol}<text class="note" x="{symbol_width + 6}" y="4">{label}</text></g>
+
+      """)
+    x += symbol_width + text_width(label, 11) + 20
+  }
+
+  (parts, x)
+}
