@@ -9,7 +9,7 @@
     {"name": "Edith Lindqvist", "role": "Judge Harrow",
       "contract": {"work_rate": 3200, "wait_rate": 1600, "release_gap": 10,
         "travel": {"days": 2, "rate": 800}, "pays_days_off": true},
-      "unavailable": ["2027-02-27/2027-03-02"]},
+      "unavailable": ["2027-02-27/2027-03-01"]},
     {"name": "Kwame Adjei", "role": "The harbor master",
       "contract": {"work_rate": 1246.50, "wait_rate": 623.25, "release_gap": 7,
         "travel": {"days": 1, "rate": 400}}},

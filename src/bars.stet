@@ -26,7 +26,7 @@ pub fn actor_row(layout: Layout, schedule: Schedule, actor: Size, row: Row, top:
     <g class="actor" transform="translate(0 {top})">
     <text class="name" x="{margin}" y="{name_y}">{person.name}</text>
     <text class="note" x="{margin}" y="31">{person.role}</text>
-    {bars}{figures(layout, schedule.currency, row)}{rule(layout, row_height)}
+    {absences(layout, schedule, actor)}{bars}{figures(layout, schedule.currency, row)}{rule(layout, row_height)}
     </g>
 
     """
@@ -57,6 +57,22 @@ pub fn swatch(status: Status, width: Int) -> Html {
 
 fn rule(layout: Layout, y: Int) -> Html {
   "<line class='rule' x1='{margin}' y1='{y}' x2='{layout.right()}' y2='{y}'/>"
+}
+
+// Hatches the days on which the actor is unavailable, and frames those that clash.
+fn absences(layout: Layout, schedule: Schedule, actor: Size) -> List<Html> {
+  person = schedule.actors[actor]
+  var marks = List<Html>()
+  for day, status in schedule.statuses(actor) {
+    if not person.is_unavailable(day) { continue }
+    kind = if person.clashes(day, status) { "clash" } else { "absent" }
+    marks.push("""
+      <rect class="{kind}" x="{layout.day_left(day)}" y="1" width="{layout.day_width}" height="{row_height - 2}"/>
+
+      """)
+  }
+
+  marks
 }
 
 fn bar(layout: Layout, schedule: Schedule, band: Band) -> Html {

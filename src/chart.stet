@@ -11,7 +11,7 @@ import ./wording
 const style: Html = embed "style.html"
 const calendar_top = 104
 
-pub fn draw(schedule: Schedule) -> Text {
+pub fn draw(schedule: Schedule, warnings: [Text]) -> Text {
   rows = schedule.rows()
   everyone = Row { bands: rows.flat_map(row => row.bands) }
   layout = Layout.of(schedule, everyone.total())
@@ -32,9 +32,15 @@ pub fn draw(schedule: Schedule) -> Text {
   parts.extend(key)
   top += 36
 
+  for warning in warnings {
+    top += 20
+    parts.push("<text class='warning' x='{margin}' y='{top}'>Warning: {warning}.</text>\n")
+  }
+
   subtitle = summary(schedule, everyone)
   widest_line = max(text_width(schedule.title, 26), text_width(subtitle, 14))
-  width = max(max(layout.right(), key_right), margin + widest_line) + margin
+  widest_warning = warnings.map(warning => text_width("Warning: {warning}.", 13)).max() else 0
+  width = max(max(layout.right(), key_right), margin + max(widest_line, widest_warning)) + margin
   height = top + margin
   image: Html = """
     <svg xmlns="http://www.w3.org/2000/svg" width="{width}" height="{height}" viewBox="0 0 {width} {height}">

@@ -2,6 +2,8 @@ import ./input
 
 const example: Str = embed "../examples/salt-harbor.json"
 
+fn chart_of(source: Str) -> Text { draw(input.read_schedule(source), []) }
+
 fn between(text: Str, start: Str, end: Str) -> List<Str> {
   text.split_text(start).list()[1..].map(rest => rest.cut_text(end).0)
 }
@@ -17,7 +19,7 @@ fn cents_in(svg: Str) -> Int {
 fn total_in(row: Str) -> Int { cents_in(between(row, "class='end total'", "\n")[0]) }
 
 test "the totals are the sums of the amounts that are written on the bars" {
-  svg = draw(input.read_schedule(example))
+  svg = chart_of(example)
   rows = between(svg, `<g class="actor"`, "\n</g>")
   expect rows.size == 8
   for row in rows {
@@ -31,12 +33,12 @@ test "the totals are the sums of the amounts that are written on the bars" {
 }
 
 test "markup in a name is drawn as text" {
-  svg = draw(input.read_schedule(example.replace("Mara Quinn", `<b>A & \u0001B`)))
+  svg = chart_of(example.replace("Mara Quinn", `<b>A & \u0001B`))
   expect svg.contains(">&lt;b&gt;A &amp; \u{fffd}B</text>")
 }
 
 test "the calendar names its months, numbers its shooting days and marks the locked ones" {
-  header = between(draw(input.read_schedule(example)), `<g class="calendar"`, "\n</g>")[0]
+  header = between(chart_of(example), `<g class="calendar"`, "\n</g>")[0]
   months = between(header, `class="month"`, "</text>").filter_map(text => text.cut('>').1)
   expect months.filter(month => not month.is_empty()) == ["Feb", "March 2027"]
 

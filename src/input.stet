@@ -72,7 +72,15 @@ pub fn read_schedule(source: [u8]) -> Schedule {
     fail Invalid { message: "the rates are too large to add up" }
   }
 
-  Schedule { title: production.title, currency: production.currency, first_date, actors, days }
+  scheduled = Set.of(production.days.flat_map(entry => entry.scenes))
+  Schedule {
+    title: production.title,
+    currency: production.currency,
+    first_date,
+    actors,
+    days,
+    unscheduled_scenes: scene_casts.keys().filter(id => not scheduled.has(id)),
+  }
 }
 
 // Returns the first date and the number of days. There's room at both ends for the longest trip,

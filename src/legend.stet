@@ -11,6 +11,8 @@ const statuses: List<Status> = [:work, :travel, :wait, :rest, :released]
 // Returns the legend and where it ends on the right.
 pub fn draw(middle: Int) -> (List<Html>, Int) {
   var entries = statuses.map(status => (bars.swatch(status, symbol_width), bars.label(status)))
+  hatch: Html = "<rect class='absent' y='-13' width='{symbol_width}' height='26'/>"
+  entries.push((hatch, "Unavailable"))
   entries.push((calendar.padlock(symbol_width - 8, 4), "Locked day"))
 
   var parts = List<Html>(), x = margin

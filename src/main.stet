@@ -4,6 +4,7 @@ import io
 import system
 import ./chart
 import ./input
+import ./warnings
 
 // Draws each actor's working, waiting and released days, and what they cost, as an SVG chart.
 data Options {
@@ -43,7 +44,10 @@ fn run(options: Options) {
     fail Failure { trouble: :invalid, message: e.message }
   }
 
-  image = chart.draw(schedule)
+  concerns = warnings.find(schedule)
+  for concern in concerns { io.print_error("cast-days: warning: {concern}") }
+
+  image = chart.draw(schedule, concerns)
   io.save_or_print(options.out?.path(), add => add(image)) catch e {
     fail Failure { trouble: :unwritten, message: "the chart wasn't written: {e}" }
   }

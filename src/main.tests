@@ -18,6 +18,20 @@ test "the same chart is printed or saved, from a file or standard input" with sc
   })
 }
 
+test "a clash is marked on the chart, and reported there and on standard error" with scenarios {
+  with_tool(() => {
+    printed = run_command("in")
+    expect printed.stderr == """
+      cast-days: warning: Bo has to travel on 2027-03-01, but is unavailable
+      cast-days: warning: Bo has to travel on 2027-03-03, but is unavailable
+
+      """
+    expect printed.stdout.contains("Warning: Bo has to travel on 2027-03-03, but is unavailable.")
+    expect printed.stdout.count(`class="clash"`) == 2
+    expect printed.stdout.count(`class="absent"`) == 2
+  })
+}
+
 test "each kind of trouble has its exit code, and leaves the files alone" with scenarios {
   with_tool(() => {
     expect run_command("-o old.svg", input: "\{}")

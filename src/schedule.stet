@@ -10,6 +10,15 @@ pub data Absence { first: Int, last: Int }
 
 pub data Actor { name: Text, role: Text = "", contract: Contract, absences: List<Absence> = [] }
 
+pub fn Actor.is_unavailable(self, day: Int) -> Bool {
+  @absences.any(absence => absence.first <= day <= absence.last)
+}
+
+// An unavailable actor can be kept waiting, but can't work or travel.
+pub fn Actor.clashes(self, day: Int, status: Status) -> Bool {
+  status is :work | :travel and @is_unavailable(day)
+}
+
 // What's shot on one day. `cast` has each actor who is in any of its scenes.
 pub data Shoot { scenes: List<Text>, cast: List<Size>, is_locked: Bool = false }
 
@@ -19,6 +28,7 @@ pub data Schedule {
   first_date: time.Date,
   actors: List<Actor>,
   days: List<Shoot?>,  // none is a day off
+  unscheduled_scenes: List<Text> = [],
 }
 
 pub fn Schedule.date(self, day: Size) -> time.Date {

@@ -27,4 +27,12 @@ text.note, .totals .note { font-size: 11px; font-weight: normal; fill: #66727f }
 .number { font-size: 11px; font-weight: bold; fill: #1d4466 }
 .small { font-size: 9px; fill: #66727f }
 .padlock { fill: #1f2933 }
+.absent { fill: url(#hatch) }
+.clash { fill: #ffc9c4; stroke: #c81e1e; stroke-width: 2 }
+.warning { fill: #b01818 }
 </style>
+<defs>
+<pattern id="hatch" width="6" height="6" patternUnits="userSpaceOnUse" patternTransform="rotate(45)">
+<rect width="1.5" height="6" fill="#dba5a0"/>
+</pattern>
+</defs>

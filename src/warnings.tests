@@ -1,0 +1,24 @@
+import ./input
+
+const sample: Str = embed "../test/data/two-actors.json"
+
+fn warnings_for(source: Str) -> List<Text> { find(input.read_schedule(source)) }
+
+test "work and travel on an unavailable date are reported, at either end of an absence" {
+  expect warnings_for(sample) == [
+    "Bo has to travel on 2027-03-01, but is unavailable",
+    "Bo has to travel on 2027-03-03, but is unavailable",
+  ]
+  expect warnings_for(sample.replace(`"2027-02-01/2027-03-01", "2027-03-03"`, `"2027-03-02"`))
+    == ["Bo has to work on 2027-03-02, but is unavailable"]
+}
+
+test "being held through an unavailable date is no clash" {
+  source = sample.replace(`"name": "Zoë",`, `"name": "Zoë", "unavailable": ["2027-03-01"],`)
+  expect warnings_for(source) == warnings_for(sample)
+}
+
+test "a scene that's on no day is reported" {
+  expect warnings_for(sample.replace(`["1", "2A"]`, `["1"]`))
+    == ["scene 2A isn't on any day, so the costs leave it out"]
+}
