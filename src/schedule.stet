@@ -47,8 +47,10 @@ pub fn Schedule.statuses(self, actor: Size) -> List<Status> {
     (result[day] == :work) == (@days[day] is some(shoot) and shoot.cast.has(actor))
   }
 
-  daily_statuses(@actors[actor].contract, @days.map(day => call_for(actor, day)))
+  daily_statuses(@actors[actor].contract, @calls(actor))
 }
+
+pub fn Schedule.calls(self, actor: Size) -> List<Call> { @days.map(day => call_for(actor, day)) }
 
 fn call_for(actor: Size, day: Shoot?) -> Call {
   shoot = day else return :day_off

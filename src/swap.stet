@@ -1,0 +1,68 @@
+// Trading what's shot on two days, and the rule for when that's allowed.
+import ./schedule { Schedule, Shoot }
+import ./status { daily_statuses }
+
+pub data Swap { first: Size, second: Size } where first < second
+
+pub fn Swap.applied_to(self, schedule: Schedule) -> Schedule {
+  var after = schedule
+  after.days.swap(@first, @second)
+  after
+}
+
+pub spec fn is_absent(schedule: Schedule, actor: Int, day: Int) -> Bool {
+  any absence in schedule.actors[actor].absences { absence.first <= day and day <= absence.last }
+}
+
+// Every locked day and every day off stays as it was.
+pub spec fn keeps_fixed_days(before: Schedule, after: Schedule) -> Bool {
+  every day in 0..before.days.size {
+    if not (before.days[day] is some(shoot) and not shoot.is_locked) {
+      after.days[day] == before.days[day]
+    }
+  }
+}
+
+pub fn Swap.is_allowed(self, schedule: Schedule) -> Bool {
+  require @second < schedule.days.size
+  claim if result { keeps_fixed_days(schedule, @applied_to(schedule)) }
+
+  // If anyone works or travels on a date when they're unavailable, they already did so, and it
+  // isn't for the work that moves.
+  claim if result {
+    every actor in 0..schedule.actors.size, day in 0..schedule.days.size {
+      status = @applied_to(schedule).statuses(actor)[day]
+      if is_absent(schedule, actor, day) and status is :work | :travel {
+        status == schedule.statuses(actor)[day]
+          and (status == :travel or (day != @first and day != @second))
+      }
+    }
+  }
+
+  (some(early), some(late)) = (schedule.days[@first], schedule.days[@second]) else return false
+  not early.is_locked
+    and not late.is_locked
+    and can_be_shot_on(schedule, early, @second)
+    and can_be_shot_on(schedule, late, @first)
+    and early.cast.all(actor => @leaves_travel_possible(schedule, actor))
+    and late.cast.all(actor => @leaves_travel_possible(schedule, actor))
+}
+
+fn can_be_shot_on(schedule: Schedule, shoot: Shoot, day: Size) -> Bool {
+  shoot.cast.all(actor => not schedule.actors[actor].is_unavailable(day))
+}
+
+// Moving one working day can start or end a release, so a trip may appear far from both days.
+fn Swap.leaves_travel_possible(self, schedule: Schedule, actor: Size) -> Bool {
+  person = schedule.actors[actor]
+  if person.absences.is_empty() { return true }
+
+  var calls = schedule.calls(actor)
+  before = daily_statuses(person.contract, calls)
+  calls.swap(@first, @second)
+  for day, status in daily_statuses(person.contract, calls) {
+    if status == :travel and before[day] != :travel and person.is_unavailable(day) { return false }
+  }
+
+  true
+}

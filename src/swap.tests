@@ -1,0 +1,42 @@
+import ./samples { actor, local, schedule_of, visitor }
+
+fn allows(schedule: Schedule, first: Size, second: Size) -> Bool {
+  Swap { first, second }.is_allowed(schedule)
+}
+
+test "a swap trades two days and leaves the rest" {
+  cast = [actor(local), actor(local)]
+  expect Swap { first: 0, second: 3 }.applied_to(schedule_of(cast, "a _ ab b"))
+    == schedule_of(cast, "b _ ab a")
+}
+
+test "only unlocked shooting days can be swapped" {
+  schedule = schedule_of([actor(local)], "a .! _ .")
+  expect allows(schedule, 0, 3)
+  expect not allows(schedule, 0, 1) and not allows(schedule, 1, 3)
+  expect not allows(schedule, 0, 2) and not allows(schedule, 2, 3)
+}
+
+test "work can't move to a date when its actor is unavailable, in either direction" {
+  schedule = schedule_of([actor(local, absent: [0, 4])], ". . a . .")
+  expect not allows(schedule, 0, 2) and not allows(schedule, 2, 4)
+  expect allows(schedule, 1, 2) and allows(schedule, 2, 3)
+}
+
+test "nor can the trip to it" {
+  schedule = schedule_of([actor(visitor, absent: [0])], "_ . . a _")
+  expect not allows(schedule, 1, 3)
+  expect allows(schedule, 2, 3)
+}
+
+test "a swap can't start a release whose trip home is on an unavailable date" {
+  schedule = schedule_of([actor(visitor, absent: [2])], "_ a . . . a . _")
+  expect not allows(schedule, 5, 6)
+  expect allows(schedule, 4, 5)
+}
+
+test "a clash that's already there doesn't stop other swaps, but its day isn't reused" {
+  schedule = schedule_of([actor(local, absent: [0])], "a . a")
+  expect allows(schedule, 1, 2) and allows(schedule, 0, 1)
+  expect not allows(schedule, 0, 2)
+}
