@@ -60,3 +60,5 @@ fn call_for(actor: Size, day: Shoot?) -> Call {
 pub fn Schedule.row(self, actor: Size) -> Row { Row.of(@actors[actor].contract, @statuses(actor)) }
 
 pub fn Schedule.rows(self) -> List<Row> { List.filled_by(@actors.size, actor => @row(actor)) }
+
+pub fn Schedule.total(self) -> Int { @rows().sum(row => row.total()) }
