@@ -18,7 +18,15 @@ table look(status: Status) -> Look {
   :off      => Look { label: "Not engaged", height: 0 }
 }
 
-pub fn actor_row(layout: Layout, schedule: Schedule, actor: Size, row: Row, top: Int) -> Html {
+// `change` is how much a swap has added to the total.
+pub fn actor_row(
+  layout: Layout,
+  schedule: Schedule,
+  actor: Size,
+  row: Row,
+  top: Int,
+  change: Int = 0,
+) -> Html {
   person = schedule.actors[actor]
   name_y = if person.role.is_empty() { 24 } else { 17 }
   bars = row.bands.filter(band => band.status != :off).map(band => bar(layout, schedule, band))
@@ -26,27 +34,26 @@ pub fn actor_row(layout: Layout, schedule: Schedule, actor: Size, row: Row, top:
     <g class="actor" transform="translate(0 {top})">
     <text class="name" x="{margin}" y="{name_y}">{person.name}</text>
     <text class="note" x="{margin}" y="31">{person.role}</text>
-    {absences(layout, schedule, actor)}{bars}{figures(layout, schedule.currency, row)}{rule(layout, row_height)}
+    {absences(layout, schedule, actor)}{bars}{figures(layout, schedule.currency, row, change)}{rule(layout, row_height)}
     </g>
 
     """
 }
 
-// The whole cast's figures are those of all its bars together.
-pub fn totals_row(layout: Layout, currency: Str, everyone: Row, top: Int) -> Html {
+pub fn totals_row(layout: Layout, currency: Str, everyone: Row, top: Int, change: Int = 0) -> Html {
   """
     <g class="totals" transform="translate(0 {top})">
     {rule(layout, 0)}<text class="name" x="{margin}" y="24">Whole cast</text>
-    {figures(layout, currency, everyone)}</g>
+    {figures(layout, currency, everyone, change)}</g>
 
     """
 }
 
-pub fn headings(layout: Layout, y: Int) -> List<Html> {
-  Column.all.map<Html>(column => """
+pub fn headings(layout: Layout, y: Int) -> Html {
+  Html.join(Column.all.map<Html>(column => """
     <text class="heading end" x="{layout.column_right(column)}" y="{y}">{column.heading}</text>
 
-    """)
+    """))
 }
 
 pub fn label(status: Status) -> Str { look(status).label }
@@ -105,7 +112,7 @@ fn caption(band: Band, currency: Str, width: Int) -> Text {
   }
 }
 
-fn figures(layout: Layout, currency: Str, row: Row) -> List<Html> {
+fn figures(layout: Layout, currency: Str, row: Row, change: Int) -> List<Html> {
   Column.all.map(column => {
     x = layout.column_right(column)
     match column {
@@ -113,13 +120,24 @@ fn figures(layout: Layout, currency: Str, row: Row) -> List<Html> {
       :travel => cost_and_days(x, currency, row, :travel)
       :wait => cost_and_days(x, currency, row, :wait)
       :released => figure(x, "released-days", wording.day_count(row.days(:released)))
-      :total => figure(x, "total", wording.money(currency, row.total()))
+      :total => total(x, currency, row, change)
     }
   })
 }
 
 fn figure(x: Int, kind: Str, text: Str) -> Html {
   "<text class='end {kind}' x='{x}' y='24'>{text}</text>\n"
+}
+
+fn total(x: Int, currency: Str, row: Row, change: Int) -> Html {
+  amount = wording.money(currency, row.total())
+  if change == 0 { return figure(x, "total", amount) }
+  (kind, sign) = if change > 0 { ("dearer", "+") } else { ("cheaper", "") }
+  """
+    <text class='end total' x='{x}' y='17'>{amount}</text>
+    <text class='end {kind}' x='{x}' y='31'>{sign}{wording.money(currency, change)}</text>
+
+    """
 }
 
 fn cost_and_days(x: Int, currency: Str, row: Row, status: Status) -> Html {

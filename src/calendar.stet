@@ -8,60 +8,75 @@ import ./wording
 // A day with more scenes than this shows a count, and lists them all when it's pointed at.
 const scene_lines = 6
 const line_height = 11
-const scenes_y = 78
+const number_y = 12
+const scenes_y = 28
 
-pub fn header_height(schedule: Schedule) -> Int {
+pub const dates_height = 34
+
+pub fn shoots_height(schedule: Schedule) -> Int {
   most_scenes = schedule.days.filter_map(day => day?.scenes.size).max() else 0
   scenes_y + most_scenes.clamp(1, scene_lines) * line_height
 }
 
-pub fn header(layout: Layout, schedule: Schedule, top: Int) -> Html {
-  days = List.filled_by(schedule.days.size, day => day_heading(layout, schedule, day))
+pub fn months(layout: Layout, schedule: Schedule, y: Int) -> Html {
+  for_each_day(schedule, day => {
+    label = month_label(schedule, day) else return ""
+    "<text class='month' x='{layout.day_left(day) + 2}' y='{y}'>{label}</text>\n"
+  })
+}
+
+pub fn dates(layout: Layout, schedule: Schedule, top: Int) -> Html {
+  for_each_day(schedule, day => {
+    date = schedule.date(day)
+    x = layout.day_middle(day)
+    """
+      <text class="small" x="{x}" y="{top + 12}">{wording.date("%a", date)}</text>
+      <text class="date" x="{x}" y="{top + 27}">{date.day}</text>
+
+      """
+  })
+}
+
+pub fn shoots(layout: Layout, schedule: Schedule, top: Int) -> Html {
+  days = for_each_day(schedule, day => {
+    shoot = schedule.days[day] else return ""
+    shoot_heading(layout, shoot, schedule.shooting_number(day), layout.day_middle(day))
+  })
+
   """
-    <g class="calendar" transform="translate(0 {top})">
-    <text class="heading" x="{margin}" y="62">Shooting day</text>
+    <g class="shoots" transform="translate(0 {top})">
+    <text class="heading" x="{margin}" y="{number_y}">Shooting day</text>
     <text class="heading" x="{margin}" y="{scenes_y}">Scenes</text>
-    {days}</g>
+    {days}
+    </g>
 
     """
 }
 
 // Shades the days off, and rules off the others.
-pub fn columns(layout: Layout, schedule: Schedule, top: Int, bottom: Int) -> List<Html> {
-  List.filled_by<Html>(schedule.days.size, day => {
-    kind = if schedule.days[day] is none { "day-off" } else { "day-on" }
-    """
-      <rect class="{kind}" x="{layout.day_left(day)}" y="{top}" width="{layout.day_width}" height="{bottom - top}"/>
-
-      """
+pub fn columns(layout: Layout, schedule: Schedule, top: Int, bottom: Int) -> Html {
+  for_each_day(schedule, day => {
+    column(layout, if schedule.days[day] is none { "day-off" } else { "day-on" }, day, top, bottom)
   })
+}
+
+pub fn column(layout: Layout, kind: Str, day: Size, top: Int, bottom: Int) -> Html {
+  x = layout.day_left(day)
+  "<rect class='{kind}' x='{x}' y='{top}' width='{layout.day_width}' height='{bottom - top}'/>\n"
 }
 
 pub fn padlock(x: Int, y: Int) -> Html {
   "<path class='padlock' transform='translate({x} {y})' d='M0-5h8v6h-8zm1.2 0v-1.4a2.8 2.8 0 0 1 5.6 0v1.4h-1.2v-1.4a1.6 1.6 0 0 0-3.2 0v1.4z'/>"
 }
 
-fn day_heading(layout: Layout, schedule: Schedule, day: Size) -> Html {
-  date = schedule.date(day)
-  x = layout.day_middle(day)
-  details: Html = if schedule.days[day] is some(shoot) {
-    shoot_heading(layout, shoot, schedule.shooting_number(day), x)
-  } else {
-    ""
-  }
-
-  """
-    <text class="month" x="{layout.day_left(day) + 2}" y="10">{month_label(schedule, day)}</text>
-    <text class="small" x="{x}" y="28">{wording.date("%a", date)}</text>
-    <text class="date" x="{x}" y="43">{date.day}</text>{details}
-
-    """
+fn for_each_day(schedule: Schedule, draw: fn(Size) -> Html) -> Html {
+  Html.join(List.filled_by(schedule.days.size, day => draw(day)))
 }
 
 // The first month's name is shortened if it would run into the next one's.
-fn month_label(schedule: Schedule, day: Size) -> Text {
+fn month_label(schedule: Schedule, day: Size) -> Text? {
   date = schedule.date(day)
-  if day > 0 and date.day > 1 { return "" }
+  if day > 0 and date.day > 1 { return none }
   has_room = date.plus_days(3)?.month == date.month
   wording.date(if has_room { "%B %Y" } else { "%b" }, date)
 }
@@ -70,7 +85,7 @@ fn shoot_heading(layout: Layout, shoot: Shoot, number: Int, x: Int) -> Html {
   // The number and its padlock are centered together.
   number_x = if shoot.is_locked { x - 5 } else { x }
   lock: Html = if shoot.is_locked {
-    padlock(x - 3 + text_width("{number}", 11) / 2, 61)
+    padlock(x - 3 + text_width("{number}", 11) / 2, number_y - 1)
   } else {
     ""
   }
@@ -83,7 +98,7 @@ fn shoot_heading(layout: Layout, shoot: Shoot, number: Int, x: Int) -> Html {
 
   """
     <g><title>Day {number}: {wording.scenes(shoot.scenes)}</title>
-    <text class="number" x="{number_x}" y="62">{number}</text>{lock}{scenes}</g>
+    <text class="number" x="{number_x}" y="{number_y}">{number}</text>{lock}{scenes}</g>
     """
 }
 

@@ -1,58 +1,47 @@
 // Puts the whole chart together as an SVG image.
-import markup
+import ./advice
 import ./bars
 import ./calendar
-import ./layout { Layout, margin, row_height, text_width }
+import ./layout { Layout, row_height }
 import ./legend
+import ./page { Page }
 import ./row { Row }
 import ./schedule { Schedule }
+import ./search
 import ./wording
-
-const style: Html = embed "style.html"
-const calendar_top = 104
 
 pub fn draw(schedule: Schedule, warnings: [Text]) -> Text {
   rows = schedule.rows()
-  everyone = Row { bands: rows.flat_map(row => row.bands) }
+  everyone = Row.joined(rows)
+  suggestion = search.best_swap(schedule)
   layout = Layout.of(schedule, everyone.total())
 
-  var top = calendar_top + calendar.header_height(schedule)
-  var parts = calendar.columns(layout, schedule, calendar_top + 16, top + rows.size * row_height)
-  parts.push(calendar.header(layout, schedule, calendar_top))
-  parts.extend(bars.headings(layout, top - 8))
+  var page = Page.new(layout.right())
+  page.add_line(:title, schedule.title)
+  page.add_line(:summary, summary(schedule, everyone))
+  page.add(calendar.months(layout, schedule, page.bottom + 38), height: 44)
+
+  top = page.bottom
+  bottom = top + calendar.dates_height + calendar.shoots_height(schedule) + rows.size * row_height
+  page.add(calendar.columns(layout, schedule, top, bottom))
+  if suggestion is some(best) { page.add(advice.highlights(layout, best.swap, top, bottom)) }
+  page.add(calendar.dates(layout, schedule, top), height: calendar.dates_height)
+  page.add(calendar.shoots(layout, schedule, page.bottom), height: calendar.shoots_height(schedule))
+  page.add(bars.headings(layout, page.bottom - 8))
   for actor, row in rows {
-    parts.push(bars.actor_row(layout, schedule, actor, row, top))
-    top += row_height
+    page.add(bars.actor_row(layout, schedule, actor, row, page.bottom), height: row_height)
   }
 
-  parts.push(bars.totals_row(layout, schedule.currency, everyone, top))
-  top += row_height
+  page.add(bars.totals_row(layout, schedule.currency, everyone, page.bottom), height: row_height)
+  legend.add_to(edit page)
+  for warning in warnings { page.add_line(:warning, "Warning: {warning}.") }
 
-  (key, key_right) = legend.draw(top + 24)
-  parts.extend(key)
-  top += 36
-
-  for warning in warnings {
-    top += 20
-    parts.push("<text class='warning' x='{margin}' y='{top}'>Warning: {warning}.</text>\n")
+  match suggestion {
+    some(best) => advice.add_swap(edit page, layout, schedule, best)
+    none => advice.add_no_swap(edit page)
   }
 
-  subtitle = summary(schedule, everyone)
-  widest_line = max(text_width(schedule.title, 26), text_width(subtitle, 14))
-  widest_warning = warnings.map(warning => text_width("Warning: {warning}.", 13)).max() else 0
-  width = max(max(layout.right(), key_right), margin + max(widest_line, widest_warning)) + margin
-  height = top + margin
-  image: Html = """
-    <svg xmlns="http://www.w3.org/2000/svg" width="{width}" height="{height}" viewBox="0 0 {width} {height}">
-    <title>{schedule.title}</title>
-    {style}<rect class="paper" width="{width}" height="{height}"/>
-    <text class="title" x="{margin}" y="52">{schedule.title}</text>
-    <text class="summary" x="{margin}" y="76">{subtitle}</text>
-    {parts}</svg>
-
-    """
-
-  image.xml()
+  page.svg(schedule.title)
 }
 
 fn summary(schedule: Schedule, everyone: Row) -> Text {

@@ -19,7 +19,7 @@ fn cents_in(svg: Str) -> Int {
 fn total_in(row: Str) -> Int { cents_in(between(row, "class='end total'", "\n")[0]) }
 
 test "the totals are the sums of the amounts that are written on the bars" {
-  svg = chart_of(example)
+  svg = chart_of(example).cut_text("class='subheading'").0
   rows = between(svg, `<g class="actor"`, "\n</g>")
   expect rows.size == 8
   for row in rows {
@@ -38,13 +38,37 @@ test "markup in a name is drawn as text" {
 }
 
 test "the calendar names its months, numbers its shooting days and marks the locked ones" {
-  header = between(chart_of(example), `<g class="calendar"`, "\n</g>")[0]
-  months = between(header, `class="month"`, "</text>").filter_map(text => text.cut('>').1)
-  expect months.filter(month => not month.is_empty()) == ["Feb", "March 2027"]
+  svg = chart_of(example)
+  months = between(svg, "class='month'", "</text>").filter_map(text => text.cut('>').1)
+  expect months == ["Feb", "March 2027"]
 
-  shoots = between(header, "<g><title>", "</g>")
+  shoots = between(svg, "<g><title>", "</g>")
   expect shoots.size == 17
   expect shoots[7].starts_with("Day 8: scenes 12A, 15, 22<")
   locked = shoots.filter(shoot => shoot.contains("padlock")).map(shoot => shoot.cut(':').0)
   expect locked == ["Day 1", "Day 9", "Day 10", "Day 17"]
+}
+
+// Worked by hand: Edith stops waiting 6 days at 1,600, and Colm waits 2 more at 490.
+test "the swap says what moves, and redraws just the rows that change" {
+  advice = chart_of(example).cut_text("class='subheading'").1 else panic("there's always advice")
+  expect advice.contains(">Swap shooting days 4 and 8 to save $8,620.00<")
+  expect advice.contains(">From Thu 4 Mar to Wed 10 Mar: scene 7.<")
+  expect advice.contains(">From Wed 10 Mar to Thu 4 Mar: scenes 12A, 15, 22.<")
+
+  rows = between(advice, `<g class="actor"`, "\n</g>")
+  expect rows.map(total_in) == [2_227_500, 1_280_000, 686_000]
+  for row in rows {
+    expect between(row, "<g class=", "</g>").sum(cents_in) == total_in(row)
+  }
+
+  expect rows[1].contains(">−$9,600.00<") and rows[2].contains(">+$980.00<")
+  expect total_in(between(advice, `<g class="totals"`, "</g>")[0]) == 10_883_075 - 862_000
+}
+
+test "the chart says so when no swap helps" {
+  svg = chart_of(
+    example.replace(`, "locked": true`, "").replace(`"scenes": ["`, `"locked": true, "scenes": ["`)
+  )
+  expect svg.contains(">No swap saves money<") and not svg.contains("class='swapped'")
 }

@@ -55,6 +55,9 @@ pub fn Row.of(contract: Contract, statuses: [Status]) -> Row {
   Row { bands }
 }
 
+// Returns all the rows' bands together, for adding up.
+pub fn Row.joined(rows: [Row]) -> Row { Row { bands: rows.flat_map(row => row.bands) } }
+
 pub fn Row.days(self, status: Status) -> Int {
   @bands.sum(band => if band.status == status { band.days() } else { 0 })
 }

@@ -30,6 +30,12 @@ text.note, .totals .note { font-size: 11px; font-weight: normal; fill: #66727f }
 .absent { fill: url(#hatch) }
 .clash { fill: #ffc9c4; stroke: #c81e1e; stroke-width: 2 }
 .warning { fill: #b01818 }
+.subheading { font-size: 18px; font-weight: bold; fill: #5b34a8 }
+.swapped { fill: #ece3fc; stroke: #b49be6 }
+.arrow { fill: none; stroke: #5b34a8; stroke-width: 2 }
+.arrowhead { fill: #5b34a8 }
+.cheaper { font-size: 11px; font-weight: bold; fill: #1f7a45 }
+.dearer { font-size: 11px; font-weight: bold; fill: #b01818 }
 </style>
 <defs>
 <pattern id="hatch" width="6" height="6" patternUnits="userSpaceOnUse" patternTransform="rotate(45)">
