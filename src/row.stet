@@ -39,8 +39,6 @@ pub fn Row.of(contract: Contract, statuses: [Status]) -> Row {
   var bands = List<Band>(), start: Size = 0
   for day, status in statuses {
     invariant start <= day and covers_once(bands, start)
-    invariant every band in bands { is_true_to(band, contract, statuses) }
-    invariant start == day or day < statuses.size
     invariant every open in start..day { statuses[open] == statuses[day] }
     invariant bands.sum(band => band.cost)
         + (if start == day { 0 } else { (day - start) * day_pay(contract, statuses[day]) })

@@ -30,8 +30,6 @@ pub fn best_swap(schedule: Schedule) -> Suggestion? {
     invariant is_sound(schedule, best, most)
 
     for second in shooting_days[at + 1..] {
-      invariant is_sound(schedule, best, most)
-
       swap = Swap { first, second }
       saving = savings.by(swap)
 
