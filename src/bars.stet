@@ -27,6 +27,9 @@ pub fn actor_row(
   top: Int,
   change: Int = 0,
 ) -> Html {
+  // No row is drawn beside another actor's name, or under another schedule's dates.
+  proved require schedule.is_row_of(actor, row)
+
   person = schedule.actors[actor]
   name_y = if person.role.is_empty() { 24 } else { 17 }
   bars = row.bands.filter(band => band.status != :off).map(band => bar(layout, schedule, band))

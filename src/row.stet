@@ -10,7 +10,7 @@ pub fn Band.days(self) -> Size { @end - @start }
 pub data Row { bands: List<Band> }
 
 // The bands run from day 0 up to `end`, with no hole and no overlap.
-spec fn covers_once(bands: [Band], end: Int) -> Bool {
+pub spec fn covers_once(bands: [Band], end: Int) -> Bool {
   if bands.is_empty() { return end == 0 }
   bands[0].start == 0
     and bands[bands.size - 1].end == end
@@ -23,7 +23,7 @@ spec fn is_true_to(band: Band, contract: Contract, statuses: [Status]) -> Bool {
     and every day in band.start..band.end { statuses[day] == band.status }
 }
 
-spec fn day_pay(contract: Contract, status: Status) -> Int {
+pub spec fn day_pay(contract: Contract, status: Status) -> Int {
   (if status == :work { contract.work_rate } else { 0 })
     + (if status == :travel { contract.travel_rate } else { 0 })
     + (if status == :wait { contract.wait_rate } else { 0 })

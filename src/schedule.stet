@@ -2,8 +2,8 @@
 // their position in `actors`.
 import time
 import ./contract { Contract, Status }
-import ./row { Row }
-import ./status { Call, daily_statuses }
+import ./row { Row, covers_once, day_pay }
+import ./status { Call, daily_statuses, status_due }
 
 // Both ends are included, and either may lie outside the calendar.
 pub data Absence { first: Int, last: Int }
@@ -40,6 +40,30 @@ pub fn Schedule.shooting_number(self, day: Size) -> Int {
   @days[..day].count(earlier => earlier is not none) + 1
 }
 
+pub spec fn is_cast(day: Shoot?, actor: Int) -> Bool {
+  day is some(shoot) and any member in shoot.cast { member == actor }
+}
+
+// What these days ask of one actor.
+pub spec fn calls_in(days: [Shoot?], actor: Int) -> [Call] {
+  days.map(day => {
+    if day is none { return Call.day_off }
+    if is_cast(day, actor) { Call.called } else { Call.not_called }
+  })
+}
+
+// The row has each day once, with the status and the pay that this actor's own contract gives it.
+pub spec fn Schedule.is_row_of(self, actor: Int, row: Row) -> Bool {
+  person = @actors.get(actor) else return false
+  covers_once(row.bands, @days.size) and every band in row.bands {
+    band.end <= @days.size
+      and band.cost == (band.end - band.start) * day_pay(person.contract, band.status)
+      and every day in band.start..band.end {
+        band.status == status_due(person.contract, calls_in(@days, actor), day)
+      }
+  }
+}
+
 pub fn Schedule.statuses(self, actor: Size) -> List<Status> {
   // An actor works on just the days whose cast they're in.
   claim result.size == @days.size
@@ -47,18 +71,42 @@ pub fn Schedule.statuses(self, actor: Size) -> List<Status> {
     (result[day] == :work) == (@days[day] is some(shoot) and shoot.cast.has(actor))
   }
 
+  claim every day in 0..@days.size {
+    result[day] == status_due(@actors[actor].contract, calls_in(@days, actor), day)
+  }
+
   daily_statuses(@actors[actor].contract, @calls(actor))
 }
 
-pub fn Schedule.calls(self, actor: Size) -> List<Call> { @days.map(day => call_for(actor, day)) }
+pub fn Schedule.calls(self, actor: Size) -> List<Call> {
+  claim result == calls_in(@days, actor)
+
+  @days.map(day => call_for(actor, day))
+}
 
 fn call_for(actor: Size, day: Shoot?) -> Call {
   shoot = day else return :day_off
   if shoot.cast.has(actor) { :called } else { :not_called }
 }
 
-pub fn Schedule.row(self, actor: Size) -> Row { Row.of(@actors[actor].contract, @statuses(actor)) }
+pub fn Schedule.row(self, actor: Size) -> Row {
+  claim @is_row_of(actor, result)
 
-pub fn Schedule.rows(self) -> List<Row> { List.filled_by(@actors.size, actor => @row(actor)) }
+  // Nobody is sent home unpaid between two working days that are closer than their own minimum.
+  claim every band in result.bands, before in 0..band.start, after in band.start..@days.size {
+    if band.status == :released and is_cast(@days[before], actor) and is_cast(@days[after], actor) {
+      @actors[actor].contract.release_gap is some(minimum) and after - before - 1 >= minimum
+    }
+  }
+
+  Row.of(@actors[actor].contract, @statuses(actor))
+}
+
+pub fn Schedule.rows(self) -> List<Row> {
+  claim result.size == @actors.size
+  claim every actor, row in result { @is_row_of(actor, row) }
+
+  List.filled_by(@actors.size, actor => @row(actor))
+}
 
 pub fn Schedule.total(self) -> Int { @rows().sum(row => row.total()) }

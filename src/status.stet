@@ -5,7 +5,7 @@ import ./contract { Contract, Status }
 pub type Call = called | not_called | day_off
 
 // The actor works on both of these days, and on none between them.
-spec fn is_gap(calls: [Call], before: Int, after: Int) -> Bool {
+pub spec fn is_gap(calls: [Call], before: Int, after: Int) -> Bool {
   0 <= before < after < calls.size
     and calls[before] == :called
     and calls[after] == :called
@@ -23,14 +23,51 @@ spec fn is_within_a_trip(contract: Contract, calls: [Call], day: Int) -> Bool {
   }
 }
 
-spec fn allows_release(contract: Contract, gap: Int) -> Bool {
+pub spec fn allows_release(contract: Contract, gap: Int) -> Bool {
   contract.release_gap is some(minimum) and gap >= minimum and gap - 2 * contract.travel_days >= 1
+}
+
+// Returns the last working day before `day`, or -1 if there's none.
+pub spec fn call_before(calls: [Call], day: Int) -> Int {
+  require 0 <= day <= calls.size
+  claim -1 <= result < day and (result == -1 or calls[result] == :called)
+  claim every idle in result + 1..day { calls[idle] != :called }
+
+  if day == 0 or calls[day - 1] == :called { day - 1 } else { call_before(calls, day - 1) }
+}
+
+// Returns the first working day from `day` on, or the calendar's size if there's none.
+pub spec fn call_from(calls: [Call], day: Int) -> Int {
+  require 0 <= day <= calls.size
+  decreases calls.size - day
+  claim day <= result <= calls.size and (result == calls.size or calls[result] == :called)
+  claim every idle in day..result { calls[idle] != :called }
+
+  if day == calls.size or calls[day] == :called { day } else { call_from(calls, day + 1) }
+}
+
+// The status that the contract gives a day. It uses none of the program's code.
+pub spec fn status_due(contract: Contract, calls: [Call], day: Int) -> Status {
+  require 0 <= day < calls.size
+
+  if calls[day] == :called { return :work }
+  before = call_before(calls, day)
+  after = call_from(calls, day)
+  is_in_gap = before >= 0 and after < calls.size
+  if is_in_gap and not allows_release(contract, after - before - 1) {
+    return if calls[day] != :day_off or contract.pays_days_off { :wait } else { :rest }
+  }
+
+  if before >= 0 and day <= before + contract.travel_days { return :travel }
+  if after < calls.size and day >= after - contract.travel_days { return :travel }
+  if is_in_gap { :released } else { :off }
 }
 
 pub fn daily_statuses(contract: Contract, calls: [Call]) -> List<Status> {
   // There's one status for each day, and the working days are those with a call.
   claim result.size == calls.size
   claim every day in 0..calls.size { (result[day] == :work) == (calls[day] == :called) }
+  claim every day in 0..calls.size { result[day] == status_due(contract, calls, day) }
 
   // Waiting and release only happen in a gap.
   claim every day in 0..calls.size {
@@ -65,9 +102,10 @@ pub fn daily_statuses(contract: Contract, calls: [Call]) -> List<Status> {
   var statuses = List<Status>()
   var previous: Size? = none, next = next_call(calls, 0)
   for day, call in calls {
-    invariant previous == previous_call(calls, day) and next == next_call(calls, day)
+    invariant (previous else -1) == call_before(calls, day)
+    invariant (next else calls.size) == call_from(calls, day) and next != calls.size
     invariant statuses.size == day
-    invariant every done in 0..day { statuses[done] == status_on(contract, calls, done) }
+    invariant every done in 0..day { statuses[done] == status_due(contract, calls, done) }
 
     if call == :called {
       statuses.push(:work)
@@ -79,15 +117,6 @@ pub fn daily_statuses(contract: Contract, calls: [Call]) -> List<Status> {
   }
 
   statuses
-}
-
-spec fn status_on(contract: Contract, calls: [Call], day: Int) -> Status {
-  if calls[day] == :called { return :work }
-  idle_status(contract, calls[day], day, previous_call(calls, day), next_call(calls, day))
-}
-
-spec fn previous_call(calls: [Call], end: Int) -> Int? {
-  calls[..end].find_last_where(call => call == :called)
 }
 
 fn next_call(calls: [Call], start: Size) -> Size? { start + try calls[start..].find(:called) }

@@ -1,10 +1,18 @@
 // Trading what's shot on two days, and the rule for when that's allowed.
-import ./schedule { Schedule, Shoot }
-import ./status { daily_statuses }
+import ./schedule { Schedule, Shoot, calls_in }
+import ./status { daily_statuses, status_due }
 
 pub data Swap { first: Size, second: Size } where first < second
 
+pub spec fn swapped<T: Exact>(days: [T], first: Int, second: Int) -> [T] {
+  require 0 <= first < days.size, 0 <= second < days.size
+
+  days.with_item_at(first, days[second]).with_item_at(second, days[first])
+}
+
 pub fn Swap.applied_to(self, schedule: Schedule) -> Schedule {
+  claim result.actors == schedule.actors and result.days == swapped(schedule.days, @first, @second)
+
   var after = schedule
   after.days.swap(@first, @second)
   after
@@ -20,6 +28,25 @@ pub spec fn keeps_fixed_days(before: Schedule, after: Schedule) -> Bool {
     if not (before.days[day] is some(shoot) and not shoot.is_locked) {
       after.days[day] == before.days[day]
     }
+  }
+}
+
+// After the swap, the actor would have to travel on a date when they're unavailable, and needn't
+// now.
+spec fn adds_travel_clash(schedule: Schedule, actor: Int, first: Int, second: Int) -> Bool {
+  contract = schedule.actors[actor].contract
+  calls = calls_in(schedule.days, actor)
+  any day in 0..schedule.days.size {
+    is_absent(schedule, actor, day)
+      and status_due(contract, swapped(calls, first, second), day) == :travel
+      and status_due(contract, calls, day) != :travel
+  }
+}
+
+pub proof fn calls_move_with_days(days: [Shoot?], first: Int, second: Int) {
+  require 0 <= first < second < days.size
+  claim every actor: Int {
+    calls_in(swapped(days, first, second), actor) == swapped(calls_in(days, actor), first, second)
   }
 }
 
@@ -39,6 +66,7 @@ pub fn Swap.is_allowed(self, schedule: Schedule) -> Bool {
     }
   }
 
+  proof calls_move_with_days(schedule.days, @first, @second)
   (some(early), some(late)) = (schedule.days[@first], schedule.days[@second]) else return false
   not early.is_locked
     and not late.is_locked
@@ -54,12 +82,16 @@ fn can_be_shot_on(schedule: Schedule, shoot: Shoot, day: Size) -> Bool {
 
 // Moving one working day can start or end a release, so a trip may appear far from both days.
 fn Swap.leaves_travel_possible(self, schedule: Schedule, actor: Size) -> Bool {
+  proved require @second < schedule.days.size
+  claim result == not adds_travel_clash(schedule, actor, @first, @second)
+
   person = schedule.actors[actor]
   if person.absences.is_empty() { return true }
 
   var calls = schedule.calls(actor)
   before = daily_statuses(person.contract, calls)
   calls.swap(@first, @second)
+  prove calls == swapped(calls_in(schedule.days, actor), @first, @second)
   for day, status in daily_statuses(person.contract, calls) {
     if status == :travel and before[day] != :travel and person.is_unavailable(day) { return false }
   }
