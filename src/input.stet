@@ -122,14 +122,32 @@ fn scene_casts_of(production: Production) -> Map<Text, List<Size>> {
 }
 
 fn shoot_of(entry: DayEntry, scene_casts: Map<Text, List<Size>>) -> Shoot {
-  var cast = Set<Size>()
-  for id in entry.scenes {
-    scene_cast = scene_casts.get(id)
-      else fail Invalid { message: "{entry.date} has scene {id}, which isn't in the scenes" }
-    cast.extend(scene_cast)
+  // The day's cast is everyone who is in one of its scenes, and nobody else.
+  claim if succeeds {
+    every actor: Size {
+      result.cast.has(actor)
+        == any id in entry.scenes { scene_casts.get(id) is some(cast) and cast.has(actor) }
+    }
   }
 
-  Shoot { scenes: entry.scenes, cast: cast.keys(), is_locked: entry.locked }
+  claim if succeeds {
+    result.scenes == entry.scenes and result.is_locked == entry.locked
+  }
+
+  var parts = List<Size>()
+  for at, id in entry.scenes {
+    invariant every actor: Size {
+      parts.has(actor) == any done in entry.scenes[..at] {
+        scene_casts.get(done) is some(cast) and cast.has(actor)
+      }
+    }
+
+    scene_cast = scene_casts.get(id)
+      else fail Invalid { message: "{entry.date} has scene {id}, which isn't in the scenes" }
+    parts.extend(scene_cast)
+  }
+
+  Shoot(entry.scenes, parts, is_locked: entry.locked)
 }
 
 fn actor_of(entry: CastEntry, first_date: time.Date) -> Actor {

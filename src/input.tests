@@ -8,13 +8,9 @@ fn refusal(old_text: Str, new_text: Str) -> Text {
 test "days go in date order, with room for travel, and each actor is in a day's cast once" {
   schedule = read_schedule(sample)
   expect "{schedule.first_date}" == "2027-02-27"
-  expect schedule.days == [
-    none,
-    Shoot { scenes: ["1"], cast: [0] },
-    none,
-    Shoot { scenes: ["1", "2A"], cast: [0, 1], is_locked: true },
-    none,
-  ]
+  expect schedule.days
+    == [none, Shoot(["1"], [0]), none, Shoot(["1", "2A"], [0, 1], is_locked: true), none]
+  expect schedule.days[3]?.cast == [0, 1]
   expect schedule.rows().map(row => row.total()) == [200_010, 1000]
 }
 

@@ -16,7 +16,7 @@ pub fn schedule_of(actors: [Actor], days: Str) -> Schedule {
   with_days(actors, days.words().map<Shoot?>(word => {
     if word == "_" { return none }
     cast = word.bytes.filter(mark => mark.is_letter()).map<Size>(letter => letter - 'a')
-    Shoot { scenes: [word], cast, is_locked: word.has('!') }
+    Shoot([word], cast, is_locked: word.has('!'))
   }))
 }
 

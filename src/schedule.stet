@@ -20,7 +20,21 @@ pub fn Actor.clashes(self, day: Int, status: Status) -> Bool {
 }
 
 // What's shot on one day. `cast` has each actor who is in any of its scenes.
-pub data Shoot { scenes: List<Text>, cast: List<Size>, is_locked: Bool = false }
+pub type Shoot {
+  pub readonly scenes: List<Text>,
+  pub readonly cast: List<Size>,
+  pub readonly is_locked: Bool,
+}
+  // Nobody is in it twice, which would count twice in the price of a swap.
+  claim every later in 0..@cast.size, earlier in 0..later { @cast[earlier] != @cast[later] }
+
+// An actor may be in `parts` any number of times.
+pub fn Shoot.new(take scenes: List<Text>, parts: [Size], is_locked: Bool = false) -> Shoot {
+  claim result.scenes == scenes and result.is_locked == is_locked
+  claim every actor: Size { result.cast.has(actor) == parts.has(actor) }
+
+  Shoot { scenes, cast: Set.of(parts).keys(), is_locked }
+}
 
 pub data Schedule {
   title: Text,

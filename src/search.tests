@@ -19,6 +19,10 @@ test "a swap can save by widening a gap until it's a release" {
   expect best_swap(schedule_of([actor(visitor)], "_ a! .! .! .! a . _")) == suggestion(5, 6, 240)
 }
 
+test "an actor who is in two of a day's scenes saves only once by moving" {
+  expect best_swap(schedule_of([actor(local)], "aa . . a")) == suggestion(0, 2, 200)
+}
+
 test "nothing is suggested unless it saves money" {
   expect best_swap(schedule_of([actor(local)], "a a . .")) is none
   expect best_swap(schedule_of([actor(local)], "a! . . a!")) is none
@@ -113,7 +117,7 @@ fn real_schedule(people: [Person], days: [Day]) -> Schedule {
   with_days(actors, days.map<Shoot?>(day => {
     if day.is_off() { return none }
     everyone: List<Size> = [0, 1, 2]
-    Shoot { scenes: [], cast: everyone.filter(who => day.has[who]), is_locked: day.is_locked() }
+    Shoot([], everyone.filter(who => day.has[who]), is_locked: day.is_locked())
   }))
 }
 
