@@ -3,7 +3,7 @@ import json { Json }
 import time
 import unicode
 import ./contract { Contract }
-import ./schedule { Absence, Actor, Schedule, Shoot }
+import ./schedule { Absence, Actor, Schedule, Shoot, casts_only }
 
 type Amount = Decimal(2)
 type Rate = Amount where it >= 0, "can't be negative"
@@ -62,6 +62,11 @@ pub fn read_schedule(source: [u8]) -> Schedule {
 
   var days = List.filled_by<Shoot?>(day_count, _ => none)
   for entry in production.days {
+    invariant days.size == day_count and casts_only(production.cast.size, days)
+    invariant every day in 0..day_count, member in production.cast {
+      if days[day] is not none { trip_days(member) <= day < day_count - trip_days(member) }
+    }
+
     edit day = days[time.days_between(first_date, entry.date)]
     if day is not none { fail Invalid { message: "{entry.date} is listed twice" } }
     day = shoot_of(entry, scene_casts)
@@ -73,19 +78,21 @@ pub fn read_schedule(source: [u8]) -> Schedule {
   }
 
   scheduled = Set.of(production.days.flat_map(entry => entry.scenes))
-  Schedule {
-    title: production.title,
-    currency: production.currency,
-    first_date,
-    actors,
-    days,
-    unscheduled_scenes: scene_casts.keys().filter(id => not scheduled.has(id)),
-  }
+  unscheduled_scenes = scene_casts.keys().filter(id => not scheduled.has(id))
+  Schedule(production.title, production.currency, first_date, actors, days, unscheduled_scenes)
 }
+
+spec fn trip_days(member: CastEntry) -> Int { member.contract.travel?.days else 0 }
 
 // Returns the first date and the number of days. There's room at both ends for the longest trip,
 // whoever a swap might bring to the first or last shooting day.
 fn calendar_for(production: Production) -> (time.Date, Size) {
+  claim if succeeds {
+    every entry in production.days, member in production.cast {
+      trip_days(member) <= time.days_between(result.0, entry.date) < result.1 - trip_days(member)
+    }
+  }
+
   dates = production.days.map(entry => entry.date)
   (some(first_shoot), some(last_shoot)) = (dates.min(), dates.max())
     else fail Invalid { message: "there are no shooting days" }
@@ -99,8 +106,16 @@ fn calendar_for(production: Production) -> (time.Date, Size) {
 
 // Returns the actors in each scene, by the scene's id.
 fn scene_casts_of(production: Production) -> Map<Text, List<Size>> {
+  claim if succeeds {
+    every _, cast in result {
+      every actor in cast { actor < production.cast.size }
+    }
+  }
+
   var actors = Map<Text, Size>()
   for actor, entry in production.cast {
+    invariant every _, known in actors { known < production.cast.size }
+
     key = unicode.name_key(entry.name)
     if actors.has(key) {
       fail Invalid { message: `"` + entry.name + `" is in the cast twice` }
@@ -111,6 +126,10 @@ fn scene_casts_of(production: Production) -> Map<Text, List<Size>> {
 
   var casts = Map<Text, List<Size>>()
   for scene in production.scenes {
+    invariant every _, cast in casts {
+      every actor in cast { actor < production.cast.size }
+    }
+
     if casts.has(scene.id) { fail Invalid { message: "scene {scene.id} is listed twice" } }
     casts[scene.id] = scene.cast.map(name => {
       actors.get(unicode.name_key(name))

@@ -14,6 +14,13 @@ test "days go in date order, with room for travel, and each actor is in a day's 
   expect schedule.rows().map(row => row.total()) == [200_010, 1000]
 }
 
+test "the longest trip fits at both ends, whoever it belongs to, and all of it is paid" {
+  source = sample.replace(`"wait_rate": 500`, `"wait_rate": 500, "travel": {"days": 3, "rate": 1}`)
+  schedule = read_schedule(source)
+  expect "{schedule.first_date}" == "2027-02-25" and schedule.days.size == 9
+  expect schedule.rows().map(row => row.cost(:travel)) == [600, 100]
+}
+
 test "each term of a contract is read" {
   expect read_schedule(sample).actors[1] == Actor {
     name: "Bo",

@@ -22,5 +22,5 @@ pub fn schedule_of(actors: [Actor], days: Str) -> Schedule {
 
 pub fn with_days(actors: [Actor], days: [Shoot?]) -> Schedule {
   first_date = time.Date.of(2027, 3, 1) else panic("that's a date")
-  Schedule { title: "Test", currency: "$", first_date, actors: copy actors, days: copy days }
+  Schedule("Test", "$", first_date, copy actors, copy days)
 }

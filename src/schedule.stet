@@ -36,13 +36,51 @@ pub fn Shoot.new(take scenes: List<Text>, parts: [Size], is_locked: Bool = false
   Shoot { scenes, cast: Set.of(parts).keys(), is_locked }
 }
 
-pub data Schedule {
-  title: Text,
-  currency: Text,
+// Whichever actor is put on whichever shooting day, their trips to and from it fit the calendar.
+pub spec fn has_room_for_travel(actors: [Actor], days: [Shoot?]) -> Bool {
+  every person in actors, day in 0..days.size {
+    trip = person.contract.travel_days
+    if days[day] is not none { trip <= day and day + trip < days.size }
+  }
+}
+
+pub spec fn casts_only(actor_count: Int, days: [Shoot?]) -> Bool {
+  every day in days {
+    if day is some(shoot) {
+      every actor in shoot.cast { actor < actor_count }
+    }
+  }
+}
+
+pub type Schedule {
+  pub readonly title: Text,
+  pub readonly currency: Text,
+  pub readonly first_date: time.Date,
+  pub readonly actors: List<Actor>,
+  pub readonly days: List<Shoot?>,  // none is a day off
+  pub readonly unscheduled_scenes: List<Text>,
+}
+  // A trip that ran off the calendar would be neither drawn nor paid.
+  claim has_room_for_travel(@actors, @days)
+  claim casts_only(@actors.size, @days)
+
+pub fn Schedule.new(
+  take title: Text,
+  take currency: Text,
   first_date: time.Date,
-  actors: List<Actor>,
-  days: List<Shoot?>,  // none is a day off
-  unscheduled_scenes: List<Text> = [],
+  take actors: List<Actor>,
+  take days: List<Shoot?>,
+  take unscheduled_scenes: List<Text> = [],
+) -> Schedule {
+  proved require has_room_for_travel(actors, days), casts_only(actors.size, days)
+
+  Schedule { title, currency, first_date, actors, days, unscheduled_scenes }
+}
+
+pub fn Schedule.swap_shoots(edit self, first: Size, second: Size) {
+  require @days.get(first) is some(some(_)), @days.get(second) is some(some(_))
+
+  @days.swap(first, second)
 }
 
 pub fn Schedule.date(self, day: Size) -> time.Date {
@@ -110,6 +148,17 @@ pub fn Schedule.row(self, actor: Size) -> Row {
   claim every band in result.bands, before in 0..band.start, after in band.start..@days.size {
     if band.status == :released and is_cast(@days[before], actor) and is_cast(@days[after], actor) {
       @actors[actor].contract.release_gap is some(minimum) and after - before - 1 >= minimum
+    }
+  }
+
+  // The days that they need for getting to and from the set are all on the calendar, and they spend
+  // none of those at home.
+  claim every work in 0..@days.size {
+    trip = @actors[actor].contract.travel_days
+    if is_cast(@days[work], actor) {
+      trip <= work < @days.size - trip and every band in result.bands, day in band.start..band.end {
+        if band.status is :off | :released { day < work - trip or day > work + trip }
+      }
     }
   }
 

@@ -49,6 +49,19 @@ pub spec fn call_from(calls: [Call], day: Int) -> Int {
 // The status that the contract gives a day. It uses none of the program's code.
 pub spec fn status_due(contract: Contract, calls: [Call], day: Int) -> Status {
   require 0 <= day < calls.size
+  claim if result is :off | :released {
+    every work in 0..calls.size {
+      if calls[work] == :called { (day - work).abs() > contract.travel_days }
+    }
+  }
+
+  claim if result == :released {
+    every before in 0..day, after in day..calls.size {
+      if calls[before] == :called and calls[after] == :called {
+        allows_release(contract, after - before - 1)
+      }
+    }
+  }
 
   if calls[day] == :called { return :work }
   before = call_before(calls, day)

@@ -14,7 +14,7 @@ pub fn Swap.applied_to(self, schedule: Schedule) -> Schedule {
   claim result.actors == schedule.actors and result.days == swapped(schedule.days, @first, @second)
 
   var after = schedule
-  after.days.swap(@first, @second)
+  after.swap_shoots(@first, @second)
   after
 }
 
