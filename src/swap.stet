@@ -43,6 +43,21 @@ spec fn adds_travel_clash(schedule: Schedule, actor: Int, first: Int, second: In
   }
 }
 
+// Both are unlocked shooting days. Nobody in either cast is unavailable on the other day, or gets a
+// new day of travel when they're unavailable.
+pub spec fn may_swap(schedule: Schedule, first: Int, second: Int) -> Bool {
+  0 <= first < second < schedule.days.size
+    and may_move(schedule, first, second)
+    and may_move(schedule, second, first)
+}
+
+spec fn may_move(schedule: Schedule, source: Int, target: Int) -> Bool {
+  schedule.days[source] is some(shoot) and not shoot.is_locked and every actor in shoot.cast {
+    not is_absent(schedule, actor, target)
+      and not adds_travel_clash(schedule, actor, min(source, target), max(source, target))
+  }
+}
+
 pub proof fn calls_move_with_days(days: [Shoot?], first: Int, second: Int) {
   require 0 <= first < second < days.size
   claim every actor: Int {
@@ -52,6 +67,10 @@ pub proof fn calls_move_with_days(days: [Shoot?], first: Int, second: Int) {
 
 pub fn Swap.is_allowed(self, schedule: Schedule) -> Bool {
   require @second < schedule.days.size
+
+  // A swap is never refused without a reason.
+  claim result == may_swap(schedule, @first, @second)
+
   claim if result { keeps_fixed_days(schedule, @applied_to(schedule)) }
 
   // If anyone works or travels on a date when they're unavailable, they already did so, and it
