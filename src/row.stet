@@ -29,12 +29,34 @@ pub spec fn day_pay(contract: Contract, status: Status) -> Int {
     + (if status == :wait { contract.wait_rate } else { 0 })
 }
 
+spec fn days_in(bands: [Band], status: Status) -> Int {
+  bands.sum(band => if band.status == status { band.end - band.start } else { 0 })
+}
+
+spec fn cost_in(bands: [Band], status: Status) -> Int {
+  bands.sum(band => if band.status == status { band.cost } else { 0 })
+}
+
+proof fn count_of_run(statuses: [Status], start: Int, end: Int, status: Status, kind: Status) {
+  require 0 <= start <= end <= statuses.size, every day in start..end { statuses[day] == status }
+  claim statuses[..end].count_of(kind)
+    == statuses[..start].count_of(kind) + if kind == status { end - start } else { 0 }
+
+  if start < end { count_of_run(statuses, start, end - 1, status, kind) }
+}
+
 pub fn Row.of(contract: Contract, statuses: [Status]) -> Row {
   claim covers_once(result.bands, statuses.size)
   claim every band in result.bands { is_true_to(band, contract, statuses) }
 
   // No day is paid twice, and none is left unpaid.
   claim result.bands.sum(band => band.cost) == statuses.sum(status => day_pay(contract, status))
+
+  // The figures at the side count each kind of day, and pay them at that kind's rate.
+  claim every status: Status { days_in(result.bands, status) == statuses.count_of(status) }
+  claim every status: Status {
+    cost_in(result.bands, status) == days_in(result.bands, status) * day_pay(contract, status)
+  }
 
   var bands = List<Band>(), start: Size = 0
   for day, status in statuses {
@@ -43,9 +65,20 @@ pub fn Row.of(contract: Contract, statuses: [Status]) -> Row {
     invariant bands.sum(band => band.cost)
         + (if start == day { 0 } else { (day - start) * day_pay(contract, statuses[day]) })
       == statuses[..day].sum(each => day_pay(contract, each))
+    invariant every kind: Status { days_in(bands, kind) == statuses[..start].count_of(kind) }
+    invariant every kind: Status {
+      cost_in(bands, kind) == days_in(bands, kind) * day_pay(contract, kind)
+    }
 
     end = day + 1
     if statuses.get(end) == status { continue }
+    prove every kind: Status {
+      statuses[..end].count_of(kind)
+        == statuses[..start].count_of(kind) + if kind == status { end - start } else { 0 }
+    } by {
+      count_of_run(statuses, start, end, status, kind)
+    }
+
     bands.push(Band { status, start, end, cost: (end - start) * contract.rate(status) })
     start = end
   }
@@ -54,13 +87,25 @@ pub fn Row.of(contract: Contract, statuses: [Status]) -> Row {
 }
 
 // Returns all the rows' bands together, for adding up.
-pub fn Row.joined(rows: [Row]) -> Row { Row { bands: rows.flat_map(row => row.bands) } }
+pub fn Row.joined(rows: [Row]) -> Row {
+  claim result.bands.sum(band => band.cost) == rows.sum(row => row.bands.sum(band => band.cost))
+  claim every status: Status {
+    days_in(result.bands, status) == rows.sum(row => days_in(row.bands, status))
+      and cost_in(result.bands, status) == rows.sum(row => cost_in(row.bands, status))
+  }
+
+  Row { bands: rows.flat_map(row => row.bands) }
+}
 
 pub fn Row.days(self, status: Status) -> Int {
+  claim result == days_in(@bands, status)
+
   @bands.sum(band => if band.status == status { band.days() } else { 0 })
 }
 
 pub fn Row.cost(self, status: Status) -> Int {
+  claim result == cost_in(@bands, status)
+
   @bands.sum(band => if band.status == status { band.cost } else { 0 })
 }
 

@@ -2,6 +2,7 @@
 // their position in `actors`.
 import time
 import ./contract { Contract, Status }
+import ./pay { pay_due }
 import ./row { Row, covers_once, day_pay }
 import ./status { Call, daily_statuses, status_due }
 
@@ -104,6 +105,17 @@ pub spec fn calls_in(days: [Shoot?], actor: Int) -> [Call] {
   })
 }
 
+pub spec fn pay_of(actors: [Actor], days: [Shoot?], actor: Int) -> Int {
+  require 0 <= actor < actors.size
+
+  pay_due(actors[actor].contract, calls_in(days, actor))
+}
+
+// What all the contracts owe for these days.
+pub spec fn cast_pay(actors: [Actor], days: [Shoot?]) -> Int {
+  range_list(0, actors.size).sum(actor => pay_of(actors, days, actor))
+}
+
 // The row has each day once, with the status and the pay that this actor's own contract gives it.
 pub spec fn Schedule.is_row_of(self, actor: Int, row: Row) -> Bool {
   person = @actors.get(actor) else return false
@@ -143,6 +155,7 @@ fn call_for(actor: Size, day: Shoot?) -> Call {
 
 pub fn Schedule.row(self, actor: Size) -> Row {
   claim @is_row_of(actor, result)
+  claim result.bands.sum(band => band.cost) == pay_of(@actors, @days, actor)
 
   // Nobody is sent home unpaid between two working days that are closer than their own minimum.
   claim every band in result.bands, before in 0..band.start, after in band.start..@days.size {
@@ -168,8 +181,13 @@ pub fn Schedule.row(self, actor: Size) -> Row {
 pub fn Schedule.rows(self) -> List<Row> {
   claim result.size == @actors.size
   claim every actor, row in result { @is_row_of(actor, row) }
+  claim result.sum(row => row.bands.sum(band => band.cost)) == cast_pay(@actors, @days)
 
   List.filled_by(@actors.size, actor => @row(actor))
 }
 
-pub fn Schedule.total(self) -> Int { @rows().sum(row => row.total()) }
+pub fn Schedule.total(self) -> Int {
+  claim result == cast_pay(@actors, @days)
+
+  @rows().sum(row => row.total())
+}
