@@ -1,9 +1,13 @@
 // Prices a swap without working out anyone's statuses. Moving a working day changes only the gaps
 // beside its old and new places: the number of working days stays the same, and so do the first
 // trip out and the last trip home, for which the calendar always has room.
+part proofs/savings
+
 import ./contract { Contract }
-import ./schedule { Schedule }
-import ./swap { Swap }
+import ./pay { pay_between, pay_due }
+import ./schedule { Schedule, Shoot }
+import ./status { Call, allows_release, call_before, call_from, status_due }
+import ./swap { Swap, swapped }
 
 type Engagement { contract: Contract, working_days: List<Size>, is_working: List<Bool> }
 

@@ -1,0 +1,210 @@
+// Why the gaps beside two days are enough to price a swap. A move takes a working day away and adds
+// another, and adding one only changes the days between the working days on either side of it.
+part of savings
+
+spec fn shoots_in(days: [Shoot?], end: Int) -> Int {
+  require 0 <= end <= days.size
+
+  days[..end].count(day => day is not none)
+}
+
+// The calls have the calendar's days off, and there's room for a trip around each of the others.
+spec fn fits(contract: Contract, days: [Shoot?], calls: [Call]) -> Bool {
+  trip = contract.travel_days
+  calls.size == days.size and every day in 0..days.size {
+    (calls[day] == :day_off) == (days[day] is none)
+      and (calls[day] == :day_off or trip <= day < days.size - trip)
+  }
+}
+
+// There's no work between these. Each is a working day, or else just outside the calendar.
+spec fn is_stretch(calls: [Call], before: Int, after: Int) -> Bool {
+  -1 <= before < after <= calls.size
+    and (before == -1 or calls[before] == :called)
+    and (after == calls.size or calls[after] == :called)
+    and every day in before + 1..after { calls[day] != :called }
+}
+
+spec fn is_held(contract: Contract, size: Int, before: Int, after: Int) -> Bool {
+  before >= 0 and after < size and not allows_release(contract, after - before - 1)
+}
+
+spec fn paid_waits(contract: Contract, days: [Shoot?], start: Int, end: Int) -> Int {
+  require 0 <= start <= end <= days.size
+
+  if contract.pays_days_off { end - start } else { shoots_in(days, end) - shoots_in(days, start) }
+}
+
+spec fn gap_pay(contract: Contract, days: [Shoot?], before: Int, after: Int) -> Int {
+  if not 0 <= before < after < days.size { return 0 }
+  if allows_release(contract, after - before - 1) { return 2 * trip_pay(contract) }
+  contract.wait_rate * paid_waits(contract, days, before + 1, after)
+}
+
+spec fn trip_pay(contract: Contract) -> Int { contract.travel_days * contract.travel_rate }
+
+// What a call on `day` adds to the cost of the gaps between the other calls.
+spec fn added_gap_pay(contract: Contract, days: [Shoot?], others: [Call], day: Int) -> Int {
+  require 0 <= day < others.size
+
+  before = call_before(others, day)
+  after = call_from(others, day)
+  gap_pay(contract, days, before, day)
+    + gap_pay(contract, days, day, after)
+    - gap_pay(contract, days, before, after)
+}
+
+proof fn neighbors_in_stretch(calls: [Call], before: Int, after: Int, day: Int) {
+  require is_stretch(calls, before, after), before < day < after
+  claim call_before(calls, day) == before and call_from(calls, day) == after
+}
+
+proof fn pay_while_held(
+  contract: Contract,
+  days: [Shoot?],
+  calls: [Call],
+  before: Int,
+  after: Int,
+  end: Int,
+) {
+  require fits(contract, days, calls), is_stretch(calls, before, after), before < end <= after
+  require is_held(contract, calls.size, before, after)
+  decreases end - before
+  claim pay_between(contract, calls, before + 1, end)
+    == contract.wait_rate * paid_waits(contract, days, before + 1, end)
+
+  if end > before + 1 {
+    pay_while_held(contract, days, calls, before, after, end - 1)
+    neighbors_in_stretch(calls, before, after, end - 1)
+    prove shoots_in(days, end)
+      == shoots_in(days, end - 1) + if days[end - 1] is none { 0 } else { 1 }
+  }
+}
+
+// How many days of the trips home and back come before `end`.
+spec fn days_traveled(trip: Int, size: Int, before: Int, after: Int, end: Int) -> Int {
+  (if before >= 0 { min(trip, end - before - 1) } else { 0 })
+    + (if after < size { max(0, end - (after - trip)) } else { 0 })
+}
+
+proof fn pay_while_away(
+  contract: Contract,
+  days: [Shoot?],
+  calls: [Call],
+  before: Int,
+  after: Int,
+  end: Int,
+) {
+  require fits(contract, days, calls), is_stretch(calls, before, after), before < end <= after
+  require not is_held(contract, calls.size, before, after)
+  decreases end - before
+  claim pay_between(contract, calls, before + 1, end)
+    == contract.travel_rate * days_traveled(contract.travel_days, calls.size, before, after, end)
+
+  if end > before + 1 {
+    pay_while_away(contract, days, calls, before, after, end - 1)
+    neighbors_in_stretch(calls, before, after, end - 1)
+  }
+}
+
+// A stretch that has work at just one end holds the first trip out, or the last trip home.
+proof fn pay_of_stretch(
+  contract: Contract,
+  days: [Shoot?],
+  calls: [Call],
+  before: Int,
+  after: Int,
+) {
+  require fits(contract, days, calls), is_stretch(calls, before, after)
+  claim pay_between(contract, calls, before + 1, after)
+    == gap_pay(contract, days, before, after)
+      + if (before >= 0) != (after < calls.size) { trip_pay(contract) } else { 0 }
+
+  if is_held(contract, calls.size, before, after) {
+    pay_while_held(contract, days, calls, before, after, after)
+  } else {
+    pay_while_away(contract, days, calls, before, after, after)
+  }
+}
+
+proof fn pay_splits(contract: Contract, calls: [Call], start: Int, middle: Int, end: Int) {
+  require 0 <= start <= middle <= end <= calls.size
+  claim pay_between(contract, calls, start, end)
+    == pay_between(contract, calls, start, middle) + pay_between(contract, calls, middle, end)
+}
+
+proof fn far_day_is_unchanged(contract: Contract, others: [Call], day: Int, far: Int) {
+  require 0 <= day < others.size, 0 <= far < others.size, others[day] != :called
+  require far <= call_before(others, day) or far >= call_from(others, day)
+  claim status_due(contract, others.with_item_at(day, :called), far)
+    == status_due(contract, others, far)
+
+  calls = others.with_item_at(day, :called)
+  if others[far] != :called {
+    neighbors_in_stretch(calls, call_before(others, far), call_from(others, far), far)
+  }
+}
+
+proof fn far_pay_is_unchanged(contract: Contract, others: [Call], day: Int, start: Int, end: Int) {
+  require 0 <= day < others.size, 0 <= start <= end <= others.size, others[day] != :called
+  require end <= call_before(others, day) + 1 or start >= call_from(others, day)
+  claim pay_between(contract, others.with_item_at(day, :called), start, end)
+    == pay_between(contract, others, start, end)
+
+  prove every far in start..end {
+    status_due(contract, others.with_item_at(day, :called), far)
+      == status_due(contract, others, far)
+  } by {
+    far_day_is_unchanged(contract, others, day, far)
+  }
+}
+
+// An actor's only call also brings the trips out and home.
+proof fn pay_with_one_more_call(contract: Contract, days: [Shoot?], others: [Call], day: Int) {
+  require fits(contract, days, others), 0 <= day < others.size, others[day] == :not_called
+  claim pay_due(contract, others.with_item_at(day, :called))
+    == pay_due(contract, others)
+      + contract.work_rate
+      + added_gap_pay(contract, days, others, day)
+      + if call_from(others, 0) == others.size { 2 * trip_pay(contract) } else { 0 }
+
+  calls = others.with_item_at(day, :called)
+  before = call_before(others, day)
+  after = call_from(others, day)
+  prove fits(contract, days, calls)
+  prove (call_from(others, 0) == others.size) == (before == -1 and after == others.size)
+
+  far_pay_is_unchanged(contract, others, day, 0, before + 1)
+  far_pay_is_unchanged(contract, others, day, after, others.size)
+  pay_of_stretch(contract, days, others, before, after)
+  pay_of_stretch(contract, days, calls, before, day)
+  pay_of_stretch(contract, days, calls, day, after)
+  prove pay_between(contract, calls, day, day + 1) == contract.work_rate
+
+  pay_splits(contract, others, 0, before + 1, after)
+  pay_splits(contract, others, 0, after, others.size)
+  pay_splits(contract, calls, 0, before + 1, day)
+  pay_splits(contract, calls, 0, day, day + 1)
+  pay_splits(contract, calls, 0, day + 1, after)
+  pay_splits(contract, calls, 0, after, others.size)
+}
+
+pub proof fn pay_after_move(
+  contract: Contract,
+  days: [Shoot?],
+  calls: [Call],
+  source: Int,
+  target: Int,
+) {
+  require fits(contract, days, calls), 0 <= source < calls.size, 0 <= target < calls.size
+  require calls[source] == :called, calls[target] == :not_called
+  claim pay_due(contract, calls) - pay_due(contract, swapped(calls, source, target))
+    == added_gap_pay(contract, days, calls.with_item_at(source, :not_called), source)
+      - added_gap_pay(contract, days, calls.with_item_at(source, :not_called), target)
+
+  others = calls.with_item_at(source, :not_called)
+  prove calls == others.with_item_at(source, :called)
+  prove swapped(calls, source, target) == others.with_item_at(target, :called)
+  pay_with_one_more_call(contract, days, others, source)
+  pay_with_one_more_call(contract, days, others, target)
+}
