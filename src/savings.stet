@@ -5,9 +5,23 @@ part proofs/savings
 
 import ./contract { Contract }
 import ./pay { pay_between, pay_due }
-import ./schedule { Schedule, Shoot }
+import ./schedule { Schedule, Shoot, calls_in, cast_pay, is_cast, pay_of }
 import ./status { Call, allows_release, call_before, call_from, status_due }
 import ./swap { Swap, swapped }
+
+pub spec fn are_shoots(schedule: Schedule, one: Int, other: Int) -> Bool {
+  one != other
+    and schedule.days.get(one) is some(some(_))
+    and schedule.days.get(other) is some(some(_))
+}
+
+// What a swap takes off the pay that the contracts owe, worked out a day at a time.
+pub spec fn true_saving(schedule: Schedule, first: Int, second: Int) -> Int {
+  require 0 <= first < schedule.days.size, 0 <= second < schedule.days.size
+
+  cast_pay(schedule.actors, schedule.days)
+    - cast_pay(schedule.actors, swapped(schedule.days, first, second))
+}
 
 type Engagement { contract: Contract, working_days: List<Size>, is_working: List<Bool> }
 
@@ -15,9 +29,17 @@ pub type Savings {
   engagements: List<Engagement>,
   casts: List<List<Size>>,   // for each day
   shoots_before: List<Int>,  // for each day
+  pub readonly schedule: ProofOnly<Schedule>,
 }
+  claim @engagements.size == @schedule.actors.size
+  claim every actor, engagement in @engagements {
+    describes(engagement, @schedule, actor, @schedule.days.size)
+  }
+  claim describes_days(@casts, @shoots_before, @schedule.days, @schedule.days.size)
 
 pub fn Savings.of(schedule: Schedule) -> Savings {
+  claim result.schedule == schedule
+
   var engagements = schedule.actors.map(person => Engagement {
     contract: person.contract,
     working_days: [],
@@ -26,8 +48,23 @@ pub fn Savings.of(schedule: Schedule) -> Savings {
 
   var casts = List<List<Size>>(), shoots_before = List<Int>(), shoots = 0
   for day, planned in schedule.days {
+    invariant engagements.size == schedule.actors.size
+    invariant every actor, engagement in engagements { describes(engagement, schedule, actor, day) }
+    invariant describes_days(casts, shoots_before, schedule.days, day)
+    invariant shoots == shoots_in(schedule.days, day)
+
     cast = planned?.cast else []
-    for actor in cast {
+    for at, actor in cast {
+      invariant engagements.size == schedule.actors.size
+      invariant every each, engagement in engagements {
+        describes(
+          engagement,
+          schedule,
+          each,
+          if is_among(cast[..at], each) { day + 1 } else { day },
+        )
+      }
+
       engagements[actor].working_days.push(day)
       engagements[actor].is_working[day] = true
     }
@@ -37,30 +74,59 @@ pub fn Savings.of(schedule: Schedule) -> Savings {
     if planned is not none { shoots += 1 }
   }
 
-  Savings { engagements, casts, shoots_before }
+  Savings { engagements, casts, shoots_before, schedule: proof_only(schedule) }
 }
 
-// Returns cents, which are negative if the swap costs more. Both days have to be shooting days.
+// Returns cents, which are negative if the swap costs more.
 pub fn Savings.by(self, swap: Swap) -> Int {
+  proved require are_shoots(@schedule, swap.first, swap.second)
+  claim result == true_saving(@schedule, swap.first, swap.second)
+
+  proof both_moves(@schedule, swap.first, swap.second)
   @by_moving(swap.first, swap.second) + @by_moving(swap.second, swap.first)
 }
 
 fn Savings.by_moving(self, source: Size, target: Size) -> Int {
-  @casts[source].sum(actor => {
-    engagement = @engagements[actor]
-    if engagement.is_working[target] { return 0 }
-    @idle_cost_of(engagement, source, without: source)
-      - @idle_cost_of(engagement, target, without: source)
-  })
+  proved require are_shoots(@schedule, source, target)
+  claim result == saving_on_all(@schedule, source, target)
+
+  proof saving_on_cast(@schedule, @casts[source], source, target)
+  @casts[source].sum(actor => @by_moving_one(actor, source, target))
+}
+
+fn Savings.by_moving_one(self, actor: Size, source: Size, target: Size) -> Int {
+  proved require are_shoots(@schedule, source, target), is_cast(@schedule.days[source], actor)
+  claim result == saving_on(@schedule, actor, source, target)
+
+  proof saving_on_one(@schedule, actor, source, target)
+  if @engagements[actor].is_working[target] { return 0 }
+  @idle_cost_of(actor, source, without: source) - @idle_cost_of(actor, target, without: source)
 }
 
 // Returns what working on `day` adds to the cost of the gaps, if the actor's other working days are
 // all but `without`.
-fn Savings.idle_cost_of(self, engagement: Engagement, day: Size, without: Size) -> Int {
+fn Savings.idle_cost_of(self, actor: Size, day: Size, without: Size) -> Int {
+  proved require actor < @schedule.actors.size,
+    day < @schedule.days.size,
+    without < @schedule.days.size
+  proved require @schedule.days[day] is not none,
+    others_of(@schedule, actor, without)[day] != :called
+  claim result == added_gap_pay(
+    @schedule.actors[actor].contract,
+    @schedule.days,
+    others_of(@schedule, actor, without),
+    day,
+  )
+
+  engagement = @engagements[actor]
   days = engagement.working_days
   position = days.partition_point(work => work < day)
   previous = days.get(if days.get(position - 1) == without { position - 2 } else { position - 1 })
   next = days.get(if days.get(position) == without { position + 1 } else { position })
+
+  spec others = others_of(@schedule, actor, without)
+  prove (previous else -1) == call_before(others, day)
+  prove (next else others.size) == call_from(others, day)
 
   contract = engagement.contract
   @gap_cost(contract, previous, day)
@@ -70,6 +136,12 @@ fn Savings.idle_cost_of(self, engagement: Engagement, day: Size, without: Size) 
 
 // There's no gap before the first working day or after the last.
 fn Savings.gap_cost(self, contract: Contract, previous: Size?, next: Size?) -> Int {
+  proved require if (previous, next) is (some(before), some(after)) {
+    before < after and are_shoots(@schedule, before, after)
+  }
+
+  claim result == gap_pay(contract, @schedule.days, previous else -1, next else -1)
+
   (some(before), some(after)) = (previous, next) else return 0
   gap = after - before - 1
   if contract.releases(gap) { return 2 * contract.travel_days * contract.travel_rate }

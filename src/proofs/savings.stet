@@ -189,7 +189,7 @@ proof fn pay_with_one_more_call(contract: Contract, days: [Shoot?], others: [Cal
   pay_splits(contract, calls, 0, after, others.size)
 }
 
-pub proof fn pay_after_move(
+proof fn pay_after_move(
   contract: Contract,
   days: [Shoot?],
   calls: [Call],
@@ -207,4 +207,145 @@ pub proof fn pay_after_move(
   prove swapped(calls, source, target) == others.with_item_at(target, :called)
   pay_with_one_more_call(contract, days, others, source)
   pay_with_one_more_call(contract, days, others, target)
+}
+
+// The list has the actor's working days before `end`, in order.
+spec fn lists_work(listed: [Size], days: [Shoot?], actor: Int, end: Int) -> Bool {
+  0 <= end <= days.size
+    and (every later in 0..listed.size, earlier in 0..later { listed[earlier] < listed[later] })
+    and (every day in listed { day < end and is_cast(days[day], actor) })
+    and every day in 0..end {
+      if is_cast(days[day], actor) {
+        any work in listed { work == day }
+      }
+    }
+}
+
+// The engagement is this actor's, with the days before `end` filled in.
+spec fn describes(engagement: Engagement, schedule: Schedule, actor: Int, end: Int) -> Bool {
+  0 <= actor < schedule.actors.size
+    and engagement.contract == schedule.actors[actor].contract
+    and lists_work(engagement.working_days, schedule.days, actor, end)
+    and engagement.is_working.size == schedule.days.size
+    and every day in 0..schedule.days.size {
+      engagement.is_working[day] == (day < end and is_cast(schedule.days[day], actor))
+    }
+}
+
+spec fn describes_days(
+  casts: [List<Size>],
+  shoots_before: [Int],
+  days: [Shoot?],
+  end: Int,
+) -> Bool {
+  casts.size == end and shoots_before.size == end and end <= days.size and every day in 0..end {
+    shoots_before[day] == shoots_in(days, day)
+      and if days[day] is some(shoot) { casts[day] == shoot.cast } else { casts[day].is_empty() }
+  }
+}
+
+// What the actor's pay falls by, if they're in the first day's cast. Otherwise it's 0.
+spec fn saving_on(schedule: Schedule, actor: Int, source: Int, target: Int) -> Int {
+  require 0 <= source < schedule.days.size, 0 <= target < schedule.days.size
+
+  if not 0 <= actor < schedule.actors.size or not is_cast(schedule.days[source], actor) { return 0 }
+  pay_of(schedule.actors, schedule.days, actor)
+    - pay_of(schedule.actors, swapped(schedule.days, source, target), actor)
+}
+
+spec fn others_of(schedule: Schedule, actor: Int, without: Int) -> [Call] {
+  require 0 <= without < schedule.days.size
+
+  calls_in(schedule.days, actor).with_item_at(without, :not_called)
+}
+
+proof fn saving_on_one(schedule: Schedule, actor: Int, source: Int, target: Int) {
+  require are_shoots(schedule, source, target), 0 <= actor < schedule.actors.size
+  require is_cast(schedule.days[source], actor)
+  claim saving_on(schedule, actor, source, target)
+    == if is_cast(schedule.days[target], actor) {
+      0
+    } else {
+      contract = schedule.actors[actor].contract
+      others = others_of(schedule, actor, source)
+      added_gap_pay(contract, schedule.days, others, source)
+        - added_gap_pay(contract, schedule.days, others, target)
+    }
+
+  calls = calls_in(schedule.days, actor)
+  prove calls_in(swapped(schedule.days, source, target), actor) == swapped(calls, source, target)
+  if is_cast(schedule.days[target], actor) {
+    prove swapped(calls, source, target) == calls
+  } else {
+    pay_after_move(schedule.actors[actor].contract, schedule.days, calls, source, target)
+  }
+}
+
+// Adding up over a cast is the same as going through all the actors, since nobody is in it twice.
+proof fn sum_over_cast(cast: [Size], amounts: [Int]) {
+  require every actor in cast { actor < amounts.size }
+  require every later in 0..cast.size, earlier in 0..later { cast[earlier] != cast[later] }
+  claim cast.sum(actor => amounts[actor])
+    == range_list(0, amounts.size)
+      .sum(actor => if is_among(cast, actor) { amounts[actor] } else { 0 })
+
+  if cast.last() is some(last) {
+    rest = cast[..cast.size - 1]
+    sum_over_cast(rest, amounts)
+    sum_differs_at(
+      range_list(0, amounts.size),
+      last,
+      actor => if is_among(cast, actor) { amounts[actor] } else { 0 },
+      actor => if is_among(rest, actor) { amounts[actor] } else { 0 },
+    )
+  }
+}
+
+spec fn is_among(cast: [Size], actor: Int) -> Bool {
+  any member in cast { member == actor }
+}
+
+spec fn saving_on_all(schedule: Schedule, source: Int, target: Int) -> Int {
+  require 0 <= source < schedule.days.size, 0 <= target < schedule.days.size
+
+  range_list(0, schedule.actors.size).sum(actor => saving_on(schedule, actor, source, target))
+}
+
+proof fn saving_on_cast(schedule: Schedule, cast: [Size], source: Int, target: Int) {
+  require are_shoots(schedule, source, target),
+    schedule.days[source] is some(shoot) and shoot.cast == cast
+  claim cast.sum(actor => saving_on(schedule, actor, source, target))
+    == saving_on_all(schedule, source, target)
+
+  amounts =
+    range_list(0, schedule.actors.size).map(actor => saving_on(schedule, actor, source, target))
+  sum_over_cast(cast, amounts)
+}
+
+// The pay of an actor who is in both casts, or in neither, stays the same.
+proof fn both_moves_for_one(schedule: Schedule, actor: Int, first: Int, second: Int) {
+  require are_shoots(schedule, first, second), 0 <= actor < schedule.actors.size
+  claim saving_on(schedule, actor, first, second) + saving_on(schedule, actor, second, first)
+    == pay_of(schedule.actors, schedule.days, actor)
+      - pay_of(schedule.actors, swapped(schedule.days, first, second), actor)
+
+  prove swapped(schedule.days, first, second) == swapped(schedule.days, second, first)
+
+  if is_cast(schedule.days[first], actor) == is_cast(schedule.days[second], actor) {
+    prove calls_in(swapped(schedule.days, first, second), actor) == calls_in(schedule.days, actor)
+  }
+}
+
+proof fn both_moves(schedule: Schedule, first: Int, second: Int) {
+  require are_shoots(schedule, first, second)
+  claim saving_on_all(schedule, first, second) + saving_on_all(schedule, second, first)
+    == true_saving(schedule, first, second)
+
+  prove every actor in 0..schedule.actors.size {
+    saving_on(schedule, actor, first, second) + saving_on(schedule, actor, second, first)
+      == pay_of(schedule.actors, schedule.days, actor)
+        - pay_of(schedule.actors, swapped(schedule.days, first, second), actor)
+  } by {
+    both_moves_for_one(schedule, actor, first, second)
+  }
 }
