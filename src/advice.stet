@@ -6,7 +6,7 @@ import ./calendar
 import ./page { Page }
 import ./row { Row }
 import ./schedule { Schedule }
-import ./search { Suggestion }
+import ./search { Suggestion, is_best }
 import ./swap { Swap }
 import ./wording
 
@@ -19,6 +19,8 @@ pub fn add_no_swap(edit page: Page) {
 }
 
 pub fn add_swap(edit page: Page, layout: Layout, before: Schedule, suggestion: Suggestion) {
+  proved require is_best(before, suggestion)
+
   swap = suggestion.swap
   after = swap.applied_to(before)
   old_rows = before.rows()

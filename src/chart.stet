@@ -11,6 +11,9 @@ import ./search
 import ./wording
 
 pub fn draw(schedule: Schedule, warnings: [Text]) -> Text {
+  // The chart only says that no swap saves money if none does.
+  claim before advice.add_no_swap(_) { search.is_best(schedule, none) }
+
   rows = schedule.rows()
   everyone = Row.joined(rows)
   suggestion = search.best_swap(schedule)
