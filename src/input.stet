@@ -57,11 +57,73 @@ pub fn read_schedule(source: [u8]) -> Schedule {
     fail Invalid { message: e.public_message() }
   }
 
+  schedule_for(production)
+}
+
+spec fn has_terms(contract: Contract, terms: Terms) -> Bool {
+  contract.work_rate == terms.work_rate.units
+    and contract.wait_rate == terms.wait_rate.units
+    and contract.release_gap == terms.release_gap
+    and contract.pays_days_off == terms.pays_days_off
+    and match terms.travel {
+      some(travel) =>
+        contract.travel_days == travel.days and contract.travel_rate == travel.rate.units
+      none => contract.travel_days == 0
+    }
+}
+
+spec fn is_read_from(person: Actor, member: CastEntry, first_date: time.Date) -> Bool {
+  person.name == member.name
+    and has_terms(person.contract, member.contract)
+    and person.absences.size == member.unavailable.size
+    and every at, dates in member.unavailable {
+      person.absences[at].first == time.days_between(first_date, dates.first)
+        and person.absences[at].last == time.days_between(first_date, dates.last)
+    }
+}
+
+// The shoot has the entry's scenes and lock. Its cast is everyone in those scenes, and nobody else.
+spec fn is_shoot_of(shoot: Shoot, entry: DayEntry, scene_casts: Map<Text, List<Size>>) -> Bool {
+  shoot.scenes == entry.scenes and shoot.is_locked == entry.locked and every actor: Size {
+    shoot.cast.has(actor)
+      == any id in entry.scenes { scene_casts.get(id) is some(cast) and cast.has(actor) }
+  }
+}
+
+// Each entry is on its own date, and every other date is a day off.
+spec fn has_just(
+  days: [Shoot?],
+  entries: [DayEntry],
+  first_date: time.Date,
+  scene_casts: Map<Text, List<Size>>,
+) -> Bool {
+  (every entry in entries {
+    days.get(time.days_between(first_date, entry.date)) is some(some(shoot))
+      and is_shoot_of(shoot, entry, scene_casts)
+  })
+    and every day in 0..days.size {
+      days[day] is none or any entry in entries { time.days_between(first_date, entry.date) == day }
+    }
+}
+
+fn schedule_for(production: Production) -> Schedule {
+  // Each actor has the contract and the unavailable dates that are written under their name.
+  claim if succeeds {
+    result.actors.size == production.cast.size and every actor, member in production.cast {
+      is_read_from(result.actors[actor], member, result.first_date)
+    }
+  }
+
+  claim if succeeds {
+    has_just(result.days, production.days, result.first_date, scene_casts_of(production))
+  }
+
   (first_date, day_count) = calendar_for(production)
   scene_casts = scene_casts_of(production)
 
   var days = List.filled_by<Shoot?>(day_count, _ => none)
-  for entry in production.days {
+  for at, entry in production.days {
+    invariant has_just(days, production.days[..at], first_date, scene_casts)
     invariant days.size == day_count and casts_only(production.cast.size, days)
     invariant every day in 0..day_count, member in production.cast {
       if days[day] is not none { trip_days(member) <= day < day_count - trip_days(member) }
@@ -141,17 +203,7 @@ fn scene_casts_of(production: Production) -> Map<Text, List<Size>> {
 }
 
 fn shoot_of(entry: DayEntry, scene_casts: Map<Text, List<Size>>) -> Shoot {
-  // The day's cast is everyone who is in one of its scenes, and nobody else.
-  claim if succeeds {
-    every actor: Size {
-      result.cast.has(actor)
-        == any id in entry.scenes { scene_casts.get(id) is some(cast) and cast.has(actor) }
-    }
-  }
-
-  claim if succeeds {
-    result.scenes == entry.scenes and result.is_locked == entry.locked
-  }
+  claim if succeeds { is_shoot_of(result, entry, scene_casts) }
 
   var parts = List<Size>()
   for at, id in entry.scenes {
