@@ -1,0 +1,110 @@
+"""A slow, plain reading of README.md and NOTES.md, in dates and names. The audit judges by it."""
+import datetime
+from decimal import Decimal
+
+DAY = datetime.timedelta(1)
+
+
+def date(text):
+    return datetime.date.fromisoformat(text)
+
+
+def dates_through(first, last):
+    return [first + n * DAY for n in range((last - first).days + 1)]
+
+
+def cents(amount):
+    return int(Decimal(str(amount)) * 100)
+
+
+class Actor:
+    def __init__(self, entry):
+        terms = entry["contract"]
+        travel = terms.get("travel", {"days": 0, "rate": 0})
+        self.name = entry["name"]
+        self.key = self.name.lower()
+        self.trip = travel["days"]
+        self.minimum = terms.get("release_gap")
+        self.pays_days_off = terms.get("pays_days_off", False)
+        self.rates = {
+            "work": cents(terms["work_rate"]),
+            "travel": cents(travel["rate"]),
+            "wait": cents(terms["wait_rate"]),
+            "rest": 0,
+            "released": 0,
+        }
+        spans = [span.split("/") for span in entry.get("unavailable", [])]
+        self.absent = {day for span in spans for day in dates_through(date(span[0]), date(span[-1]))}
+
+    def statuses(self, shoots):
+        """Returns the status of each date on which the actor is engaged, in order."""
+        work = sorted(day for day, shoot in shoots.items() if self.key in shoot.cast)
+        if not work:
+            return {}
+
+        trip = ["travel"] * self.trip
+        days = trip + ["work"]
+        for before, after in zip(work, work[1:]):
+            gap = dates_through(before + DAY, after - DAY)
+            at_home = len(gap) - 2 * self.trip
+            if self.minimum is not None and len(gap) >= self.minimum and at_home >= 1:
+                days += trip + ["released"] * at_home + trip
+            else:
+                days += ["wait" if day in shoots or self.pays_days_off else "rest" for day in gap]
+            days.append("work")
+        return {work[0] + (n - self.trip) * DAY: status for n, status in enumerate(days + trip)}
+
+    def pay(self, statuses):
+        return sum(self.rates[status] for status in statuses.values())
+
+    def clashes(self, statuses):
+        return {
+            day: status
+            for day, status in statuses.items()
+            if status in ("work", "travel") and day in self.absent
+        }
+
+
+class Shoot:
+    def __init__(self, entry, scene_casts):
+        self.scenes = entry["scenes"]
+        self.is_locked = entry.get("locked", False)
+        self.cast = {name.lower() for scene in self.scenes for name in scene_casts[scene]}
+
+
+class Production:
+    def __init__(self, source):
+        scene_casts = {scene["id"]: scene["cast"] for scene in source["scenes"]}
+        days = sorted(source["days"], key=lambda day: day["date"])
+        self.currency = source.get("currency", "$")
+        self.actors = [Actor(entry) for entry in source["cast"]]
+        self.shoots = {date(day["date"]): Shoot(day, scene_casts) for day in days}
+        scheduled = {scene for day in days for scene in day["scenes"]}
+        self.unscheduled = [scene for scene in scene_casts if scene not in scheduled]
+        room = max((actor.trip for actor in self.actors), default=0) * DAY
+        self.calendar = dates_through(min(self.shoots) - room, max(self.shoots) + room)
+
+    def swapped(self, first, second):
+        return self.shoots | {first: self.shoots[second], second: self.shoots[first]}
+
+    def pay(self, shoots):
+        return sum(actor.pay(actor.statuses(shoots)) for actor in self.actors)
+
+    def allows(self, first, second):
+        if self.shoots[first].is_locked or self.shoots[second].is_locked:
+            return False
+
+        after = self.swapped(first, second)
+        for actor in self.actors:
+            known = actor.clashes(actor.statuses(self.shoots))
+            for day, duty in actor.clashes(actor.statuses(after)).items():
+                if known.get(day) != duty or (duty == "work" and day in (first, second)):
+                    return False
+        return True
+
+    def warnings(self):
+        return [
+            f"{actor.name} has to {duty} on {day}, but is unavailable"
+            for actor in self.actors
+            for day, duty in actor.clashes(actor.statuses(self.shoots)).items()
+        ] + [f"scene {id} isn't on any day, so the costs leave it out" for id in self.unscheduled]
