@@ -72,3 +72,17 @@ test "the chart says so when no swap helps" {
   )
   expect svg.contains(">No swap saves money<") and not svg.contains("class='swapped'")
 }
+
+// Four days at this rate come to within 3 cents of the largest Int.
+test "the largest rate that's accepted is charted to the cent, and one more is refused" {
+  source =
+    `{"cast": [{"name": "Al", "contract": {"work_rate": 0, "wait_rate": 23058430092136939.51}}],`
+      + `"scenes": [{"id": "1", "cast": ["Al"]}], "days": [`
+      + `{"date": "2027-03-01", "scenes": ["1"]}, {"date": "2027-03-02", "scenes": []},`
+      + `{"date": "2027-03-03", "scenes": []}, {"date": "2027-03-04", "scenes": ["1"]}]}`
+  expect chart_of(source)
+    .contains(">Swap shooting days 1 and 3 to save $46,116,860,184,273,879.02<")
+  expect chart_of(source.replace(".51", ".52")) fails input.Invalid {
+    message: "the rates are too large to add up",
+  }
+}

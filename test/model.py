@@ -1,5 +1,6 @@
 """A slow, plain reading of README.md and NOTES.md, in dates and names. The audit judges by it."""
 import datetime
+import itertools
 from decimal import Decimal
 
 DAY = datetime.timedelta(1)
@@ -101,6 +102,15 @@ class Production:
                 if known.get(day) != duty or (duty == "work" and day in (first, second)):
                     return False
         return True
+
+    def best_swap(self):
+        """Tries every pair of dates, and returns the earliest of the cheapest, or none."""
+        best, least = (), self.pay(self.shoots)
+        for pair in itertools.combinations(self.shoots, 2):
+            cost = self.pay(self.swapped(*pair))
+            if cost < least and self.allows(*pair):
+                best, least = pair, cost
+        return best
 
     def warnings(self):
         return [

@@ -1,0 +1,113 @@
+#!/usr/bin/env python3
+"""Audits the charts of many different productions, and checks each swap by trying all the others."""
+import collections
+import datetime
+import json
+import pathlib
+import random
+import re
+import sys
+
+sys.dont_write_bytecode = True
+from audit import audit
+from model import DAY, Production
+
+TOP = pathlib.Path(__file__).resolve().parent.parent
+
+# These run over a year's end, a leap day and an ordinary February, and far into the future.
+STARTS = ["2026-12-22", "2028-02-20", "2027-02-20", "9000-06-25"]
+
+
+def make_contract(rng):
+    def rate():
+        # Repeated values make ties, and the largest makes totals that a float would round.
+        return rng.choice([0, 0.01, 100, 100, rng.randrange(500_000) / 100, 10**13 + 1])
+
+    contract = {"work_rate": rate(), "wait_rate": rate()}
+    if rng.random() < 0.8:
+        contract["release_gap"] = rng.randint(1, 9)
+    if rng.random() < 0.6:
+        contract["travel"] = {"days": rng.choice([1, 1, 2, 3, 5]), "rate": rate()}
+    if rng.random() < 0.5:
+        contract["pays_days_off"] = rng.random() < 0.7
+    return contract
+
+
+def make_production(rng, shooting_days, cast_size):
+    start = datetime.date.fromisoformat(rng.choice(STARTS))
+    dates = [start]
+    while len(dates) < shooting_days:
+        dates.append(dates[-1] + rng.choice([1, 1, 1, 1, 1, 2, 3, 8]) * DAY)
+
+    def absence():
+        first = start + rng.randint(-7, (dates[-1] - start).days + 7) * DAY
+        return rng.choice([str(first), f"{first}/{first + rng.randrange(4) * DAY}"])
+
+    cast = [
+        {
+            "name": f"Zoë <{n}> & Co",
+            "contract": make_contract(rng),
+            "unavailable": [absence() for _ in range(rng.choice([0, 0, 1, 3]))],
+        }
+        for n in range(cast_size)
+    ]
+
+    # A scene may be on several days or on none, and a name may be repeated or in another case.
+    names = [spelling for actor in cast for spelling in (actor["name"], actor["name"].upper())]
+    scenes = [
+        {"id": f"{n}A", "cast": rng.choices(names, k=rng.randrange(4)) if names else []}
+        for n in range(shooting_days + 2)
+    ]
+    ids = [scene["id"] for scene in scenes]
+    days = [
+        {"date": str(date), "scenes": rng.sample(ids, rng.choice([0, 1, 1, 2, 3])), "locked": rng.random() < 0.2}
+        for date in dates
+    ]
+    rng.shuffle(days)
+    return {"currency": rng.choice(["$", "£", "kr ", ""]), "cast": cast, "scenes": scenes, "days": days}
+
+
+def productions():
+    yield "the README's", json.loads(re.search(r"```json(.*?)```", (TOP / "README.md").read_text("utf-8"), re.S)[1])
+    for path in ("examples/salt-harbor.json", "test/data/two-actors.json"):
+        yield path, json.loads((TOP / path).read_text("utf-8"))
+    for seed in range(400):
+        rng = random.Random(seed)
+        sizes = (45, 15) if seed % 100 == 0 else (rng.randint(1, 16), rng.randint(0, 6))
+        yield f"seed {seed}", make_production(rng, *sizes)
+
+
+def situations(production, swap):
+    """Names the awkward cases that a production has."""
+    shoots = production.shoots
+    yield "a swap" if swap else "no swap"
+    if not production.actors:
+        yield "no cast"
+
+    for actor in production.actors:
+        statuses = actor.statuses(shoots)
+        yield from set(statuses.values())
+        yield from (f"a clash with {duty}" for duty in set(actor.clashes(statuses).values()))
+        work = [day for day, status in statuses.items() if status == "work"]
+        gaps = {(after - before).days - 1 for before, after in zip(work, work[1:])}
+        if actor.minimum in gaps:
+            yield "a gap of just the minimum" if actor.minimum > 2 * actor.trip else "a gap that travel uses up"
+        if actor.minimum and actor.minimum > 2 * actor.trip + 1 and actor.minimum - 1 in gaps:
+            yield "a gap a day short"
+        if swap and production.calendar[0] in actor.statuses(production.swapped(*swap)).keys() - statuses.keys():
+            yield "a swap that needs the calendar's first day"
+
+
+seen = collections.Counter()
+for name, source in productions():
+    try:
+        swap = audit(source, "production.json")
+        production = Production(source)
+        assert swap == production.best_swap(), f"it swaps {swap}, and should swap {production.best_swap()}"
+    except Exception:
+        print(f"in {name} production: {json.dumps(source)}", file=sys.stderr)
+        raise
+    seen.update(situations(production, swap))
+
+# The productions really do reach each of the five statuses, and the nine other cases above.
+assert len(seen) == 14 and min(seen.values()) >= 10, seen
