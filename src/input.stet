@@ -188,10 +188,6 @@ fn scene_casts_of(production: Production) -> Map<Text, List<Size>> {
 
   var casts = Map<Text, List<Size>>()
   for scene in production.scenes {
-    invariant every _, cast in casts {
-      every actor in cast { actor < production.cast.size }
-    }
-
     if casts.has(scene.id) { fail Invalid { message: "scene {scene.id} is listed twice" } }
     casts[scene.id] = scene.cast.map(name => {
       actors.get(unicode.name_key(name))

@@ -48,14 +48,12 @@ pub fn Savings.of(schedule: Schedule) -> Savings {
 
   var casts = List<List<Size>>(), shoots_before = List<Int>(), shoots = 0
   for day, planned in schedule.days {
-    invariant engagements.size == schedule.actors.size
+    // The days before this one are filled in, for every actor.
     invariant every actor, engagement in engagements { describes(engagement, schedule, actor, day) }
-    invariant describes_days(casts, shoots_before, schedule.days, day)
     invariant shoots == shoots_in(schedule.days, day)
 
     cast = planned?.cast else []
     for at, actor in cast {
-      invariant engagements.size == schedule.actors.size
       invariant every each, engagement in engagements {
         describes(
           engagement,

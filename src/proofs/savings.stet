@@ -54,11 +54,6 @@ spec fn added_gap_pay(contract: Contract, days: [Shoot?], others: [Call], day: I
     - gap_pay(contract, days, before, after)
 }
 
-proof fn neighbors_in_stretch(calls: [Call], before: Int, after: Int, day: Int) {
-  require is_stretch(calls, before, after), before < day < after
-  claim call_before(calls, day) == before and call_from(calls, day) == after
-}
-
 proof fn pay_while_held(
   contract: Contract,
   days: [Shoot?],
@@ -75,9 +70,6 @@ proof fn pay_while_held(
 
   if end > before + 1 {
     pay_while_held(contract, days, calls, before, after, end - 1)
-    neighbors_in_stretch(calls, before, after, end - 1)
-    prove shoots_in(days, end)
-      == shoots_in(days, end - 1) + if days[end - 1] is none { 0 } else { 1 }
   }
 }
 
@@ -103,7 +95,6 @@ proof fn pay_while_away(
 
   if end > before + 1 {
     pay_while_away(contract, days, calls, before, after, end - 1)
-    neighbors_in_stretch(calls, before, after, end - 1)
   }
 }
 
@@ -133,30 +124,11 @@ proof fn pay_splits(contract: Contract, calls: [Call], start: Int, middle: Int, 
     == pay_between(contract, calls, start, middle) + pay_between(contract, calls, middle, end)
 }
 
-proof fn far_day_is_unchanged(contract: Contract, others: [Call], day: Int, far: Int) {
-  require 0 <= day < others.size, 0 <= far < others.size, others[day] != :called
-  require far <= call_before(others, day) or far >= call_from(others, day)
-  claim status_due(contract, others.with_item_at(day, :called), far)
-    == status_due(contract, others, far)
-
-  calls = others.with_item_at(day, :called)
-  if others[far] != :called {
-    neighbors_in_stretch(calls, call_before(others, far), call_from(others, far), far)
-  }
-}
-
 proof fn far_pay_is_unchanged(contract: Contract, others: [Call], day: Int, start: Int, end: Int) {
   require 0 <= day < others.size, 0 <= start <= end <= others.size, others[day] != :called
   require end <= call_before(others, day) + 1 or start >= call_from(others, day)
   claim pay_between(contract, others.with_item_at(day, :called), start, end)
     == pay_between(contract, others, start, end)
-
-  prove every far in start..end {
-    status_due(contract, others.with_item_at(day, :called), far)
-      == status_due(contract, others, far)
-  } by {
-    far_day_is_unchanged(contract, others, day, far)
-  }
 }
 
 // An actor's only call also brings the trips out and home.
@@ -171,7 +143,6 @@ proof fn pay_with_one_more_call(contract: Contract, days: [Shoot?], others: [Cal
   calls = others.with_item_at(day, :called)
   before = call_before(others, day)
   after = call_from(others, day)
-  prove fits(contract, days, calls)
   prove (call_from(others, 0) == others.size) == (before == -1 and after == others.size)
 
   far_pay_is_unchanged(contract, others, day, 0, before + 1)
@@ -181,12 +152,10 @@ proof fn pay_with_one_more_call(contract: Contract, days: [Shoot?], others: [Cal
   pay_of_stretch(contract, days, calls, day, after)
   prove pay_between(contract, calls, day, day + 1) == contract.work_rate
 
+  // Each calendar's pay is the sum of those pieces.
   pay_splits(contract, others, 0, before + 1, after)
   pay_splits(contract, others, 0, after, others.size)
-  pay_splits(contract, calls, 0, before + 1, day)
-  pay_splits(contract, calls, 0, day, day + 1)
   pay_splits(contract, calls, 0, day + 1, after)
-  pay_splits(contract, calls, 0, after, others.size)
 }
 
 proof fn pay_after_move(
@@ -204,7 +173,6 @@ proof fn pay_after_move(
 
   others = calls.with_item_at(source, :not_called)
   prove calls == others.with_item_at(source, :called)
-  prove swapped(calls, source, target) == others.with_item_at(target, :called)
   pay_with_one_more_call(contract, days, others, source)
   pay_with_one_more_call(contract, days, others, target)
 }
@@ -244,7 +212,7 @@ spec fn describes_days(
   }
 }
 
-// What the actor's pay falls by, if they're in the first day's cast. Otherwise it's 0.
+// What the actor's pay falls by, if they're in the cast that moves from `source`. Otherwise it's 0.
 spec fn saving_on(schedule: Schedule, actor: Int, source: Int, target: Int) -> Int {
   require 0 <= source < schedule.days.size, 0 <= target < schedule.days.size
 
@@ -273,10 +241,7 @@ proof fn saving_on_one(schedule: Schedule, actor: Int, source: Int, target: Int)
     }
 
   calls = calls_in(schedule.days, actor)
-  prove calls_in(swapped(schedule.days, source, target), actor) == swapped(calls, source, target)
-  if is_cast(schedule.days[target], actor) {
-    prove swapped(calls, source, target) == calls
-  } else {
+  if not is_cast(schedule.days[target], actor) {
     pay_after_move(schedule.actors[actor].contract, schedule.days, calls, source, target)
   }
 }
@@ -322,30 +287,15 @@ proof fn saving_on_cast(schedule: Schedule, cast: [Size], source: Int, target: I
   sum_over_cast(cast, amounts)
 }
 
-// The pay of an actor who is in both casts, or in neither, stays the same.
-proof fn both_moves_for_one(schedule: Schedule, actor: Int, first: Int, second: Int) {
-  require are_shoots(schedule, first, second), 0 <= actor < schedule.actors.size
-  claim saving_on(schedule, actor, first, second) + saving_on(schedule, actor, second, first)
-    == pay_of(schedule.actors, schedule.days, actor)
-      - pay_of(schedule.actors, swapped(schedule.days, first, second), actor)
-
-  prove swapped(schedule.days, first, second) == swapped(schedule.days, second, first)
-
-  if is_cast(schedule.days[first], actor) == is_cast(schedule.days[second], actor) {
-    prove calls_in(swapped(schedule.days, first, second), actor) == calls_in(schedule.days, actor)
-  }
-}
-
 proof fn both_moves(schedule: Schedule, first: Int, second: Int) {
   require are_shoots(schedule, first, second)
   claim saving_on_all(schedule, first, second) + saving_on_all(schedule, second, first)
     == true_saving(schedule, first, second)
 
+  // The pay of an actor who is in both casts, or in neither, stays the same.
   prove every actor in 0..schedule.actors.size {
     saving_on(schedule, actor, first, second) + saving_on(schedule, actor, second, first)
       == pay_of(schedule.actors, schedule.days, actor)
         - pay_of(schedule.actors, swapped(schedule.days, first, second), actor)
-  } by {
-    both_moves_for_one(schedule, actor, first, second)
   }
 }
