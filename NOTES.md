@@ -21,4 +21,5 @@ SPEC.md leaves these open. Each says what the program does today.
 - A scene's cast is matched to the cast list without regard to case. Scene ids have to match exactly.
 - An actor who is in several of a day's scenes is paid for that day once.
 - The calendar begins and ends with room for the longest trip in any contract.
+- A production is refused if all its rates, paid on every day of the calendar, would come to 2^63 cents or more.
 - Of swaps that save the same, the one with the earliest first day is suggested, and then the earliest second day. One that saves nothing is never suggested.

@@ -49,21 +49,36 @@ unavailable date, and a scene that's on no day, are warnings on the chart and on
 
 ## How sure you can be
 
-**Proved,** for the schedule once it's been read:
-- An actor has exactly one status on each day, and works on just the days whose cast they're in.
-- A gap is a release exactly when it meets the contract's minimum and leaves a day at home after
+**Proved,** for any number of actors and days:
+- Once the JSON is decoded, each actor gets the contract and the unavailable dates that are written
+  under their name, and each day's scenes and lock go on its date. A day's cast is everyone in its
+  scenes, once each. The calendar has room for any actor's trips around any shooting day.
+- Every row that's handed to the drawing code, before or after the swap, follows that actor's own
+  contract. It has exactly one status on each day, and work on just the days whose cast they're in.
+- A gap is a release exactly when it meets that contract's minimum and leaves a day at home after
   the travel. Otherwise the actor is held through it. Nobody is at home on a day that they need for
   getting to or from the set.
-- A row's bars cover each day once. Each costs its days times the rate, and together they cost what
-  the days do one by one. The working, travel and waiting costs add up to the row's total.
+- Each bar costs its days times the contract's rate. A row's working, travel and waiting figures
+  count those days and add up to its total, which is what the contract owes day by day. The whole
+  cast's figures are the sums of the rows'.
 - A suggested swap moves no locked day or day off. It puts nobody to work on either date if they're
-  unavailable then, and adds no work or travel on any other date when they're unavailable.
+  unavailable then, and adds no work or travel on any other date when they're unavailable. A swap is
+  ruled out only for a lock, a day off, or such work or travel.
+- The suggested swap saves what it says, and no allowed swap saves more. Of equal ones it's the
+  earliest. The chart says that no swap saves money only if no allowed swap does.
 
-**Checked on every run:** the suggested saving is the difference between the bars before and after
-the swap.
+The proofs start after the JSON is decoded and a scene's names are matched to the cast list, and
+stop where rows and amounts become SVG. They're about runs that finish, so they don't say that a
+valid file is accepted, or that the command never stops on an overflow.
 
-**Only tested:** that no allowed swap saves more, which is compared with a slow model; reading the
-file, including each day's cast and leaving room for travel at both ends; handing each actor's
-contract to the rules above; the warnings; and the SVG, whose bars and amounts are read back and
-checked against the input, for up to 520 shooting days and 300 actors. That size takes about half a
-second. The chart has a column for every date, so a mistyped year makes a very wide one.
+**Also checked on every run:** the suggested saving is the difference between the bars before and
+after the swap.
+
+**Only tested:** decoding the file, matching names, and what's accepted or refused, including the
+largest rates; the warnings; saving the chart; and the SVG itself. A script reads the picture back
+and compares its bars, figures, dates, locks, absences, warnings and swap with a separate, slow model
+(test/model.py). It does that for 400 generated productions of up to 45 shooting days and 15 actors,
+where the model also tries every swap, and for one of 520 days and 300 actors, which the command
+charts in under a second. Nothing checks the colors, or that text fits its space.
+
+The chart has a column for every date, so a mistyped year makes a very wide one.
