@@ -12,3 +12,10 @@ code=0
 "$PROGRAM" missing.json 2> err || code=$?
 [ "$code" = 2 ]
 grep -qF 'no such file or folder' err
+
+# A schedule on standard input isn't replaced by its own chart.
+cp "$here/data/two-actors.json" schedule.json
+code=0
+"$PROGRAM" -o schedule.json < schedule.json 2> err || code=$?
+cmp schedule.json "$here/data/two-actors.json"
+[ "$code" = 2 ]
