@@ -22,23 +22,31 @@ table Trouble | exit_code: u8 {
 
 data Failure { trouble: Trouble, message: Text }
 
-fn read_source(options: Options) -> List<u8> {
-  if options.file is some(file) and options.out is some(out) {
-    is_overwritten = io.is_same_file(file.path(), out.path()) catch e {
-      fail Failure { trouble: :unreadable, message: "{e}" }
-    }
+// Standard input is a file too, after `< FILE`.
+fn source_stat(options: Options) -> io.Stat? {
+  if options.file is some(file) { return io.stat(file.path()) }
+  if Stdin.stat_file() is :ok(stat) { stat } else { none }
+}
 
-    if is_overwritten {
-      fail Failure { trouble: :unreadable, message: "the chart would overwrite the schedule" }
-    }
+fn check_output(options: Options) {
+  out = options.out else return
+  stats = (source_stat(options), io.stat(out.path())) catch e {
+    fail Failure { trouble: :unreadable, message: "{e}" }
   }
 
+  if stats is (some(source), some(target)) and source.is_same_file(target) {
+    fail Failure { trouble: :unreadable, message: "the chart would overwrite the schedule" }
+  }
+}
+
+fn read_source(options: Options) -> List<u8> {
   io.reader_or_stdin(options.file?.path()).read_all() catch e {
     fail Failure { trouble: :unreadable, message: "{e}" }
   }
 }
 
 fn run(options: Options) {
+  check_output(options)
   source = read_source(options)
   schedule = input.read_schedule(source) catch e {
     fail Failure { trouble: :invalid, message: e.message }
