@@ -19,3 +19,10 @@ code=0
 "$PROGRAM" -o schedule.json < schedule.json 2> err || code=$?
 cmp schedule.json "$here/data/two-actors.json"
 [ "$code" = 2 ]
+
+# A chart whose name can't even be looked up is unwritten, and the schedule isn't to blame.
+ln -s loop loop
+code=0
+"$PROGRAM" schedule.json -o loop 2> err || code=$?
+[ "$code" = 3 ]
+grep -qF "the chart wasn't written" err
