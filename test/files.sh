@@ -12,6 +12,7 @@ reset() {
   cp "$original" files/copy.json
   ln files/plan.json files/hard
   ln -s plan.json files/soft
+  ln -s loop files/loop
 }
 
 # Its arguments are the exit code that's due, and the places to try.
@@ -38,4 +39,5 @@ complain() {
 
 try 0 new.svg copy.json
 try 2 plan.json ../files/plan.json "$PWD/files/plan.json" soft hard
+try 3 . nowhere/new.svg plan.json/new.svg loop loop/new.svg "$(printf %0300d 0)"
 exit $failed
