@@ -22,6 +22,12 @@ table Trouble | exit_code: u8 {
 
 data Failure { trouble: Trouble, message: Text }
 
+fn unreadable(cause: io.Error) -> Failure { Failure { trouble: :unreadable, message: "{cause}" } }
+
+fn unwritten(cause: io.Error) -> Failure {
+  Failure { trouble: :unwritten, message: "the chart wasn't written: {cause}" }
+}
+
 // Standard input is a file too, after `< FILE`.
 fn source_stat(options: Options) -> io.Stat? {
   if options.file is some(file) { return io.stat(file.path()) }
@@ -30,24 +36,16 @@ fn source_stat(options: Options) -> io.Stat? {
 
 fn check_output(options: Options) {
   out = options.out else return
-  stats = (source_stat(options), io.stat(out.path())) catch e {
-    fail Failure { trouble: :unreadable, message: "{e}" }
-  }
-
-  if stats is (some(source), some(target)) and source.is_same_file(target) {
+  input_stat = source_stat(options) catch e { fail unreadable(e) }
+  output_stat = io.stat(out.path()) catch e { fail unwritten(e) }
+  if (input_stat, output_stat) is (some(source), some(target)) and source.is_same_file(target) {
     fail Failure { trouble: :unreadable, message: "the chart would overwrite the schedule" }
-  }
-}
-
-fn read_source(options: Options) -> List<u8> {
-  io.reader_or_stdin(options.file?.path()).read_all() catch e {
-    fail Failure { trouble: :unreadable, message: "{e}" }
   }
 }
 
 fn run(options: Options) {
   check_output(options)
-  source = read_source(options)
+  source = io.reader_or_stdin(options.file?.path()).read_all() catch e { fail unreadable(e) }
   schedule = input.read_schedule(source) catch e {
     fail Failure { trouble: :invalid, message: e.message }
   }
@@ -56,9 +54,7 @@ fn run(options: Options) {
   for concern in concerns { io.print_error("cast-days: warning: {concern}") }
 
   image = chart.draw(schedule, concerns)
-  io.save_or_print(options.out?.path(), add => add(image)) catch e {
-    fail Failure { trouble: :unwritten, message: "the chart wasn't written: {e}" }
-  }
+  io.save_or_print(options.out?.path(), add => add(image)) catch e { fail unwritten(e) }
 }
 
 fn main() -> u8 {
