@@ -32,6 +32,17 @@ test "a clash is marked on the chart, and reported there and on standard error" 
   })
 }
 
+test "a warning is one line, whatever is in a name" with scenarios {
+  with_tool(() => {
+    printed = run_command("", input: sample.replace("Bo", `B\no\u001b[8m`))
+    expect printed.stderr == """
+      cast-days: warning: B\\x0ao\\x1b[8m has to travel on 2027-03-01, but is unavailable
+      cast-days: warning: B\\x0ao\\x1b[8m has to travel on 2027-03-03, but is unavailable
+
+      """
+  })
+}
+
 test "each kind of trouble has its exit code, and leaves the files alone" with scenarios {
   with_tool(() => {
     expect run_command("-o old.svg", input: "\{}")
