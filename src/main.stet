@@ -51,7 +51,9 @@ fn run(options: Options) {
   }
 
   concerns = warnings.find(schedule)
-  for concern in concerns { io.print_error("cast-days: warning: {concern}") }
+  for concern in concerns {
+    Log.line("cast-days: warning: {system.unquoted_line(concern)}")
+  }
 
   image = chart.draw(schedule, concerns)
   io.save_or_print(options.out?.path(), add => add(image)) catch e { fail unwritten(e) }
