@@ -1,3 +1,4 @@
+import ./contract { Contract }
 import ./samples { actor, local, schedule_of, visitor }
 
 fn allows(schedule: Schedule, first: Size, second: Size) -> Bool {
@@ -39,4 +40,18 @@ test "a clash that's already there doesn't stop other swaps, but its day isn't r
   schedule = schedule_of([actor(local, absent: [0])], "a . a")
   expect allows(schedule, 1, 2) and allows(schedule, 0, 1)
   expect not allows(schedule, 0, 2)
+}
+
+test "work isn't moved to a day that its actor can't reach, though the old trip clashed too" {
+  distant = actor(Contract { ..visitor, travel_days: 2 }, absent: [1])
+  expect not allows(schedule_of([distant], "_ _ a . a _ _"), 2, 3)
+}
+
+test "the trip home can't take over the clash of the trip out" {
+  expect not allows(schedule_of([actor(visitor, absent: [2])], "_ . _ a _"), 1, 3)
+}
+
+test "a trip that the swap leaves as it was keeps its clash" {
+  distant = actor(Contract { ..visitor, travel_days: 2 }, absent: [5])
+  expect allows(schedule_of([distant], "_ _ . a a _ _"), 2, 3)
 }
