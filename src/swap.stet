@@ -1,4 +1,5 @@
 // Trading what's shot on two days, and the rule for when that's allowed.
+import ./contract { Status }
 import ./schedule { Schedule, Shoot, calls_in }
 import ./status { daily_statuses, status_due }
 
@@ -58,6 +59,15 @@ spec fn may_move(schedule: Schedule, source: Int, target: Int) -> Bool {
   }
 }
 
+// The day is the working day itself, or part of the trip to it or home from it.
+spec fn is_needed_for(statuses: [Status], work: Int, day: Int) -> Bool {
+  require 0 <= work < statuses.size, 0 <= day < statuses.size
+
+  statuses[work] == :work
+    and (every way in day..work { statuses[way] == :travel })
+    and every way in work + 1..day + 1 { statuses[way] == :travel }
+}
+
 pub proof fn calls_move_with_days(days: [Shoot?], first: Int, second: Int) {
   require 0 <= first < second < days.size
   claim every actor: Int {
@@ -72,6 +82,16 @@ pub fn Swap.is_allowed(self, schedule: Schedule) -> Bool {
   claim result == may_swap(schedule, @first, @second)
 
   claim if result { keeps_fixed_days(schedule, @applied_to(schedule)) }
+
+  // Everyone in the scenes that move can get to the set, work, and get home.
+  claim if result {
+    every actor in 0..schedule.actors.size, day in 0..schedule.days.size {
+      statuses = @applied_to(schedule).statuses(actor)
+      if is_needed_for(statuses, @first, day) or is_needed_for(statuses, @second, day) {
+        not is_absent(schedule, actor, day)
+      }
+    }
+  }
 
   // If anyone works or travels on a date when they're unavailable, they already did so, and it
   // isn't for the work that moves.
