@@ -6,7 +6,7 @@ SPEC.md leaves these open. Each says what the program does today.
 - **Is release a duty or a choice?** An actor is released whenever the gap meets the minimum and leaves at least one day at home, even if the trip costs more than waiting would.
 - **Is waiting paid on the company's days off?** Only if the contract says so.
 - **What does it mean to use an unavailable actor?** To have them work or travel on that date. They may be kept waiting through it.
-- **What if the given schedule already uses an unavailable actor?** It's drawn and costed as given, with a warning. The suggested swap adds no such clash, but needn't cure one.
+- **What if the given schedule already uses an unavailable actor?** It's drawn and costed as given, with a warning. The suggested swap needn't cure such a clash, but may leave one only on work or a trip that it doesn't touch.
 
 ## Rules that must always hold
 1. Each actor has exactly one status on each day, and works on just the days that have one of their scenes.

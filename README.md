@@ -61,9 +61,9 @@ unavailable date, and a scene that's on no day, are warnings on the chart and on
 - Each bar costs its days times the contract's rate. A row's working, travel and waiting figures
   count those days and add up to its total, which is what the contract owes day by day. The whole
   cast's figures are the sums of the rows'.
-- A suggested swap moves no locked day or day off. It puts nobody to work on either date if they're
-  unavailable then, and adds no work or travel on any date when they're unavailable. A swap is
-  ruled out only for a lock, a day off, or such work or travel.
+- A suggested swap moves no locked day or day off. Nobody in the scenes that move is unavailable on
+  their new date, or during the trip to it or home from it. Nor does any other trip that the swap
+  adds or changes fall on an unavailable date. A swap is ruled out only for one of those reasons.
 - The suggested swap saves what it says, and no allowed swap saves more. Of equal ones it's the
   earliest. The chart says that no swap saves money only if no allowed swap does.
 

@@ -86,6 +86,12 @@ fn model_cost(people: [Person], days: [Day]) -> Int {
   cents
 }
 
+// A day of travel is for the working day that's nearest to it.
+fn nearest_work(letters: [Char], at: Int) -> Int {
+  work = List.filled_by<Int>(letters.size, day => day).filter(day => letters[day] == 'W')
+  work.min_by(day => (day - at).abs()) else panic("nobody travels without work")
+}
+
 fn model_allows(people: [Person], before: [Day], after: [Day], moved: [Int]) -> Bool {
   if moved.any(at => before[at].is_locked()) { return false }
   for who, person in people {
@@ -93,7 +99,9 @@ fn model_allows(people: [Person], before: [Day], after: [Day], moved: [Int]) -> 
     now = model_letters(person, who, after)
     for at in person.absent {
       if now[at] == 'W' and moved.has(at) { return false }
-      if now[at] == 'T' and was[at] != 'T' { return false }
+      if now[at] != 'T' { continue }
+      work = nearest_work(now, at)
+      if moved.has(work) or was[at] != 'T' or nearest_work(was, at) != work { return false }
     }
   }
 

@@ -1,7 +1,7 @@
 // Trading what's shot on two days, and the rule for when that's allowed.
-import ./contract { Status }
+import ./contract { Contract, Status }
 import ./schedule { Schedule, Shoot, calls_in }
-import ./status { daily_statuses, status_due }
+import ./status { Call, call_before, call_from, daily_statuses, status_due }
 
 pub data Swap { first: Size, second: Size } where first < second
 
@@ -32,20 +32,43 @@ pub spec fn keeps_fixed_days(before: Schedule, after: Schedule) -> Bool {
   }
 }
 
-// After the swap, the actor would have to travel on a date when they're unavailable, and needn't
-// now.
+// The working day that a day of travel leads to or from.
+spec fn reason_to_travel(contract: Contract, calls: [Call], day: Int) -> Int {
+  require 0 <= day < calls.size
+
+  before = call_before(calls, day)
+  if before >= 0 and day <= before + contract.travel_days { before } else { call_from(calls, day) }
+}
+
+// After the swap, this day is part of a trip that's new, or that's for the work that moves.
+spec fn is_new_travel(
+  contract: Contract,
+  calls: [Call],
+  first: Int,
+  second: Int,
+  day: Int,
+) -> Bool {
+  require 0 <= first < calls.size, 0 <= second < calls.size, 0 <= day < calls.size
+
+  after = swapped(calls, first, second)
+  work = reason_to_travel(contract, after, day)
+  is_as_it_was = work != first
+    and work != second
+    and status_due(contract, calls, day) == :travel
+    and reason_to_travel(contract, calls, day) == work
+  status_due(contract, after, day) == :travel and not is_as_it_was
+}
+
 spec fn adds_travel_clash(schedule: Schedule, actor: Int, first: Int, second: Int) -> Bool {
   contract = schedule.actors[actor].contract
-  calls = calls_in(schedule.days, actor)
   any day in 0..schedule.days.size {
     is_absent(schedule, actor, day)
-      and status_due(contract, swapped(calls, first, second), day) == :travel
-      and status_due(contract, calls, day) != :travel
+      and is_new_travel(contract, calls_in(schedule.days, actor), first, second, day)
   }
 }
 
-// Both are unlocked shooting days. Nobody in either cast is unavailable on the other day, or gets a
-// new day of travel when they're unavailable.
+// Both are unlocked shooting days. Nobody in either cast is unavailable on the other day, or on a
+// day of a trip that the swap adds or changes.
 pub spec fn may_swap(schedule: Schedule, first: Int, second: Int) -> Bool {
   0 <= first < second < schedule.days.size
     and may_move(schedule, first, second)
@@ -131,9 +154,23 @@ fn Swap.leaves_travel_possible(self, schedule: Schedule, actor: Size) -> Bool {
   before = daily_statuses(person.contract, calls)
   calls.swap(@first, @second)
   prove calls == swapped(calls_in(schedule.days, actor), @first, @second)
-  for day, status in daily_statuses(person.contract, calls) {
-    if status == :travel and before[day] != :travel and person.is_unavailable(day) { return false }
+  after = daily_statuses(person.contract, calls)
+  for day, status in after {
+    if status != :travel or not person.is_unavailable(day) { continue }
+    work = end_of_trip(after, day)
+    if work == @first or work == @second { return false }
+    if before[day] != :travel or end_of_trip(before, day) != work { return false }
   }
 
   true
+}
+
+// Returns the working day that a day of travel leads to or from.
+fn end_of_trip(statuses: [Status], day: Size) -> Size {
+  if statuses[..day].find_last_where(status => status != :travel) is some(start)
+      and statuses[start] == :work {
+    return start
+  }
+
+  day + (statuses[day..].find(:work) else panic("a trip leads to work or from it"))
 }

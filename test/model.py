@@ -65,6 +65,12 @@ class Actor:
             if status in ("work", "travel") and day in self.absent
         }
 
+    def clashes_by_cause(self, shoots):
+        """Pairs each date that clashes with the working date that it's for, which is the nearest."""
+        statuses = self.statuses(shoots)
+        work = [day for day, status in statuses.items() if status == "work"]
+        return {(day, min(work, key=lambda cause: abs(cause - day))) for day in self.clashes(statuses)}
+
 
 class Shoot:
     def __init__(self, entry, scene_casts):
@@ -97,9 +103,9 @@ class Production:
 
         after = self.swapped(first, second)
         for actor in self.actors:
-            known = actor.clashes(actor.statuses(self.shoots))
-            for day, duty in actor.clashes(actor.statuses(after)).items():
-                if known.get(day) != duty or (duty == "work" and day in (first, second)):
+            known = actor.clashes_by_cause(self.shoots)
+            for day, cause in actor.clashes_by_cause(after):
+                if cause in (first, second) or (day, cause) not in known:
                     return False
         return True
 
