@@ -1,0 +1,47 @@
+#!/usr/bin/env python3
+"""Times productions in which many swaps would save money, but absences rule them all out."""
+import datetime
+import json
+import os
+import subprocess
+
+DAYS, CAST = 200, 100
+
+
+def date(n):
+    return str(datetime.date(2027, 1, 4) + datetime.timedelta(n))
+
+
+def actor(name, unavailable, wait_rate=0):
+    contract = {"work_rate": 100, "wait_rate": wait_rate, "travel": {"days": 1, "rate": 10}}
+    return {"name": name, "contract": contract, "unavailable": unavailable}
+
+
+def seconds(source):
+    """Returns the processor time, which other work on the machine doesn't add to."""
+    start = sum(os.times()[2:4])
+    run = subprocess.run([os.environ["PROGRAM"]], input=json.dumps(source), capture_output=True, text=True)
+    assert run.returncode == 0 and ">No swap saves money<" in run.stdout, run.stderr[-1000:]
+    return sum(os.times()[2:4]) - start
+
+
+def check(what, regulars, is_called):
+    """Shooting is on every other date, and each day has a guest who can't travel on those between."""
+    guests = [actor(f"Guest {n}", [date(2 * day - 1) for day in range(DAYS + 1)], 50) for n in range(DAYS // 2)]
+    casts = [
+        [each["name"] for n, each in enumerate(regulars) if is_called(n, day)] + [guests[day % len(guests)]["name"]]
+        for day in range(DAYS)
+    ]
+    source = {
+        "cast": regulars + guests,
+        "scenes": [{"id": str(day), "cast": cast} for day, cast in enumerate(casts)],
+        "days": [{"date": date(2 * day), "scenes": [str(day)]} for day in range(DAYS)],
+    }
+
+    # With every day locked there's as much to price and to draw, but no absence to look at.
+    locked = seconds(source | {"days": [day | {"locked": True} for day in source["days"]]})
+    unlocked = seconds(source)
+    assert unlocked < 10 * locked + 1, f"{what}: {unlocked:.1f} s, and {locked:.1f} s with every day locked"
+
+
+check("regulars on every day", [actor(f"Regular {n}", [date(-9)]) for n in range(CAST)], lambda n, day: True)
