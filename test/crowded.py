@@ -1,6 +1,7 @@
 #!/usr/bin/env python3
 """Times productions in which many swaps would save money, but absences rule them all out."""
 import datetime
+import itertools
 import json
 import os
 import subprocess
@@ -41,7 +42,21 @@ def check(what, regulars, is_called):
     # With every day locked there's as much to price and to draw, but no absence to look at.
     locked = seconds(source | {"days": [day | {"locked": True} for day in source["days"]]})
     unlocked = seconds(source)
-    assert unlocked < 10 * locked + 1, f"{what}: {unlocked:.1f} s, and {locked:.1f} s with every day locked"
+    if unlocked > 10 * locked + 1:
+        slow.append(f"{what}: {unlocked:.1f} s, and {locked:.1f} s with every day locked")
 
 
-check("regulars on every day", [actor(f"Regular {n}", [date(-9)]) for n in range(CAST)], lambda n, day: True)
+CALLS = {
+    "on every day": lambda n, day: True,
+    "in two units that take turns": lambda n, day: (n + day) % 2 == 0,
+    "who each leave for a long stretch": lambda n, day: (day - 2 * n) % DAYS < DAYS // 2,
+}
+ABSENCES = {
+    "one absence": [date(-9)],
+    "many absences": [date(-9 - n) for n in range(2 * DAYS)],
+}
+
+slow = []
+for (calls, is_called), (absences, dates) in itertools.product(CALLS.items(), ABSENCES.items()):
+    check(f"regulars {calls}, with {absences}", [actor(f"Regular {n}", dates) for n in range(CAST)], is_called)
+assert not slow, "\n".join(slow)
