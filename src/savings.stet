@@ -4,6 +4,7 @@
 part proofs/savings
 
 import ./contract { Contract }
+import ./engagement { Engagement, are_engagements_of, engagements_of }
 import ./pay { pay_between, pay_due }
 import ./schedule { Schedule, Shoot, calls_in, cast_pay, is_cast, pay_of }
 import ./status { Call, allows_release, call_before, call_from, status_due }
@@ -23,55 +24,28 @@ pub spec fn true_saving(schedule: Schedule, first: Int, second: Int) -> Int {
     - cast_pay(schedule.actors, swapped(schedule.days, first, second))
 }
 
-type Engagement { contract: Contract, working_days: List<Size>, is_working: List<Bool> }
-
 pub type Savings {
   engagements: List<Engagement>,
   casts: List<List<Size>>,   // for each day
   shoots_before: List<Int>,  // for each day
   pub readonly schedule: ProofOnly<Schedule>,
 }
-  claim @engagements.size == @schedule.actors.size
-  claim every actor, engagement in @engagements {
-    describes(engagement, @schedule, actor, @schedule.days.size)
-  }
+  claim are_engagements_of(@schedule, @engagements)
   claim describes_days(@casts, @shoots_before, @schedule.days, @schedule.days.size)
 
 pub fn Savings.of(schedule: Schedule) -> Savings {
   claim result.schedule == schedule
 
-  var engagements = schedule.actors.map(person => Engagement {
-    contract: person.contract,
-    working_days: [],
-    is_working: List.filled(schedule.days.size, false),
-  })
-
   var casts = List<List<Size>>(), shoots_before = List<Int>(), shoots = 0
   for day, planned in schedule.days {
-    // The days before this one are filled in, for every actor.
-    invariant every actor, engagement in engagements { describes(engagement, schedule, actor, day) }
     invariant shoots == shoots_in(schedule.days, day)
 
-    cast = planned?.cast else []
-    for at, actor in cast {
-      invariant every each, engagement in engagements {
-        describes(
-          engagement,
-          schedule,
-          each,
-          if is_among(cast[..at], each) { day + 1 } else { day },
-        )
-      }
-
-      engagements[actor].working_days.push(day)
-      engagements[actor].is_working[day] = true
-    }
-
-    casts.push(cast)
+    casts.push(planned?.cast else [])
     shoots_before.push(shoots)
     if planned is not none { shoots += 1 }
   }
 
+  engagements = engagements_of(schedule)
   Savings { engagements, casts, shoots_before, schedule: proof_only(schedule) }
 }
 
@@ -97,7 +71,7 @@ fn Savings.by_moving_one(self, actor: Size, source: Size, target: Size) -> Int {
   claim result == saving_on(@schedule, actor, source, target)
 
   proof saving_on_one(@schedule, actor, source, target)
-  if @engagements[actor].is_working[target] { return 0 }
+  if @engagements[actor].calls[target] == :called { return 0 }
   @idle_cost_of(actor, source, without: source) - @idle_cost_of(actor, target, without: source)
 }
 
@@ -117,16 +91,8 @@ fn Savings.idle_cost_of(self, actor: Size, day: Size, without: Size) -> Int {
   )
 
   engagement = @engagements[actor]
-  days = engagement.working_days
-  position = days.partition_point(work => work < day)
-  previous = days.get(if days.get(position - 1) == without { position - 2 } else { position - 1 })
-  next = days.get(if days.get(position) == without { position + 1 } else { position })
-
-  spec others = others_of(@schedule, actor, without)
-  prove (previous else -1) == call_before(others, day)
-  prove (next else others.size) == call_from(others, day)
-
-  contract = engagement.contract
+  (previous, next) = engagement.neighbors(day, without)
+  contract = engagement.person.contract
   @gap_cost(contract, previous, day)
     + @gap_cost(contract, day, next)
     - @gap_cost(contract, previous, next)

@@ -177,29 +177,6 @@ proof fn pay_after_move(
   pay_with_one_more_call(contract, days, others, target)
 }
 
-// The list has the actor's working days before `end`, in order.
-spec fn lists_work(listed: [Size], days: [Shoot?], actor: Int, end: Int) -> Bool {
-  0 <= end <= days.size
-    and (every later in 0..listed.size, earlier in 0..later { listed[earlier] < listed[later] })
-    and (every day in listed { day < end and is_cast(days[day], actor) })
-    and every day in 0..end {
-      if is_cast(days[day], actor) {
-        any work in listed { work == day }
-      }
-    }
-}
-
-// The engagement is this actor's, with the days before `end` filled in.
-spec fn describes(engagement: Engagement, schedule: Schedule, actor: Int, end: Int) -> Bool {
-  0 <= actor < schedule.actors.size
-    and engagement.contract == schedule.actors[actor].contract
-    and lists_work(engagement.working_days, schedule.days, actor, end)
-    and engagement.is_working.size == schedule.days.size
-    and every day in 0..schedule.days.size {
-      engagement.is_working[day] == (day < end and is_cast(schedule.days[day], actor))
-    }
-}
-
 spec fn describes_days(
   casts: [List<Size>],
   shoots_before: [Int],

@@ -1,0 +1,61 @@
+// One actor's working days, in order, so that a swap can be judged without going through the
+// calendar.
+import ./schedule { Actor, Schedule, calls_in }
+import ./status { Call, call_before, call_from }
+
+// The list has just the days with a call, in order.
+spec fn lists_work(listed: [Size], calls: [Call]) -> Bool {
+  (every later in 0..listed.size, earlier in 0..later { listed[earlier] < listed[later] })
+    and (every day in listed { day < calls.size and calls[day] == :called })
+    and every day in 0..calls.size {
+      if calls[day] == :called {
+        any work in listed { work == day }
+      }
+    }
+}
+
+pub type Engagement {
+  pub readonly person: Actor,
+  pub readonly calls: List<Call>,
+  working_days: List<Size>,
+}
+  claim lists_work(@working_days, @calls)
+
+pub spec fn are_engagements_of(schedule: Schedule, engagements: [Engagement]) -> Bool {
+  engagements.size == schedule.actors.size and every actor, engagement in engagements {
+    engagement.person == schedule.actors[actor]
+      and engagement.calls == calls_in(schedule.days, actor)
+  }
+}
+
+pub fn engagements_of(schedule: Schedule) -> List<Engagement> {
+  claim are_engagements_of(schedule, result)
+
+  List.filled_by(schedule.actors.size, actor => {
+    Engagement(schedule.actors[actor], schedule.calls(actor))
+  })
+}
+
+fn Engagement.new(take person: Actor, take calls: List<Call>) -> Engagement {
+  claim result.person == person and result.calls == calls
+
+  days = List.filled_by<Size>(calls.size, day => day)
+  working_days = days.filter(day => calls[day] == :called)
+  Engagement { person, calls, working_days }
+}
+
+// Returns the working days before and after `day`, leaving out `without`.
+pub fn Engagement.neighbors(self, day: Size, without: Size) -> (Size?, Size?) {
+  proved require day < @calls.size, without < @calls.size
+  claim (result.0 else -1) == call_before(@calls.with_item_at(without, :not_called), day)
+  claim (result.1 else @calls.size) == call_from(@calls.with_item_at(without, :not_called), day + 1)
+  claim result.1 != @calls.size
+
+  days = @working_days
+  position = days.partition_point(work => work < day)
+  before = position - 1
+  after = if days.get(position) == day { position + 1 } else { position }
+  previous = days.get(if days.get(before) == without { before - 1 } else { before })
+  next = days.get(if days.get(after) == without { after + 1 } else { after })
+  (previous, next)
+}
