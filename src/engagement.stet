@@ -1,15 +1,19 @@
-// One actor's working days, in order, so that a swap can be judged without going through the
-// calendar.
+// One actor's working and unavailable days, in order, so that a swap can be judged without going
+// through the calendar.
 import ./schedule { Actor, Schedule, calls_in }
 import ./status { Call, call_before, call_from }
 
-// The list has just the days with a call, in order.
-spec fn lists_work(listed: [Size], calls: [Call]) -> Bool {
+pub spec fn is_absent_on(person: Actor, day: Int) -> Bool {
+  any absence in person.absences { absence.first <= day and day <= absence.last }
+}
+
+// The list has just the days that are marked, in order.
+spec fn lists(listed: [Size], marks: [Bool]) -> Bool {
   (every later in 0..listed.size, earlier in 0..later { listed[earlier] < listed[later] })
-    and (every day in listed { day < calls.size and calls[day] == :called })
-    and every day in 0..calls.size {
-      if calls[day] == :called {
-        any work in listed { work == day }
+    and (every day in listed { day < marks.size and marks[day] })
+    and every day in 0..marks.size {
+      if marks[day] {
+        any each in listed { each == day }
       }
     }
 }
@@ -18,8 +22,10 @@ pub type Engagement {
   pub readonly person: Actor,
   pub readonly calls: List<Call>,
   working_days: List<Size>,
+  absent_days: List<Size>,
 }
-  claim lists_work(@working_days, @calls)
+  claim lists(@working_days, @calls.map(call => call == :called))
+  claim lists(@absent_days, range_list(0, @calls.size).map(day => is_absent_on(@person, day)))
 
 pub spec fn are_engagements_of(schedule: Schedule, engagements: [Engagement]) -> Bool {
   engagements.size == schedule.actors.size and every actor, engagement in engagements {
@@ -41,7 +47,8 @@ fn Engagement.new(take person: Actor, take calls: List<Call>) -> Engagement {
 
   days = List.filled_by<Size>(calls.size, day => day)
   working_days = days.filter(day => calls[day] == :called)
-  Engagement { person, calls, working_days }
+  absent_days = days.filter(day => person.is_unavailable(day))
+  Engagement { person, calls, working_days, absent_days }
 }
 
 // Returns the working days before and after `day`, leaving out `without`.
@@ -58,4 +65,11 @@ pub fn Engagement.neighbors(self, day: Size, without: Size) -> (Size?, Size?) {
   previous = days.get(if days.get(before) == without { before - 1 } else { before })
   next = days.get(if days.get(after) == without { after + 1 } else { after })
   (previous, next)
+}
+
+// Both ends are included. Days outside the calendar don't count.
+pub fn Engagement.is_absent_between(self, first: Int, last: Int) -> Bool {
+  claim result == any day in 0..@calls.size { first <= day <= last and is_absent_on(@person, day) }
+
+  @absent_days.get(@absent_days.partition_point(day => day < first)) is some(day) and day <= last
 }

@@ -25,7 +25,7 @@ pub spec fn true_saving(schedule: Schedule, first: Int, second: Int) -> Int {
 }
 
 pub type Savings {
-  engagements: List<Engagement>,
+  pub readonly engagements: List<Engagement>,
   casts: List<List<Size>>,   // for each day
   shoots_before: List<Int>,  // for each day
   pub readonly schedule: ProofOnly<Schedule>,

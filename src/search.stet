@@ -1,4 +1,5 @@
 // Finds the allowed swap that saves the most.
+import ./engagement { engagements_of }
 import ./savings { Savings, true_saving }
 import ./schedule { Schedule }
 import ./swap { Swap, may_swap }
@@ -36,7 +37,9 @@ pub spec fn is_best(schedule: Schedule, suggestion: Suggestion?) -> Bool {
 pub fn best_swap(schedule: Schedule) -> Suggestion? {
   claim is_best(schedule, result)
   claim if result is some(best) {
-    best.swap.second < schedule.days.size and best.swap.is_allowed(schedule) and best.saving > 0
+    best.swap.second < schedule.days.size
+      and best.swap.is_allowed(schedule, engagements_of(schedule))
+      and best.saving > 0
   }
 
   // The chart's own bars, drawn before and after the swap, differ by just the saving.
@@ -73,8 +76,8 @@ pub fn best_swap(schedule: Schedule) -> Suggestion? {
       swap = Swap { first, second }
       saving = savings.by(swap)
 
-      // Pricing a swap is far cheaper than checking it, so it comes first.
-      if saving > most and swap.is_allowed(schedule) {
+      // Pricing a swap is cheaper than checking it, so it comes first.
+      if saving > most and swap.is_allowed(schedule, savings.engagements) {
         best = swap
         most = saving
       }

@@ -1,7 +1,8 @@
 // Trading what's shot on two days, and the rule for when that's allowed.
-import ./contract { Contract, Status }
+import ./contract { Status }
+import ./engagement { Engagement, are_engagements_of, is_absent_on }
 import ./schedule { Schedule, Shoot, calls_in }
-import ./status { Call, call_before, call_from, daily_statuses, status_due }
+import ./trips { is_new_travel }
 
 pub data Swap { first: Size, second: Size } where first < second
 
@@ -20,7 +21,7 @@ pub fn Swap.applied_to(self, schedule: Schedule) -> Schedule {
 }
 
 pub spec fn is_absent(schedule: Schedule, actor: Int, day: Int) -> Bool {
-  any absence in schedule.actors[actor].absences { absence.first <= day and day <= absence.last }
+  is_absent_on(schedule.actors[actor], day)
 }
 
 // Every locked day and every day off stays as it was.
@@ -30,33 +31,6 @@ pub spec fn keeps_fixed_days(before: Schedule, after: Schedule) -> Bool {
       after.days[day] == before.days[day]
     }
   }
-}
-
-// The working day that a day of travel leads to or from.
-spec fn reason_to_travel(contract: Contract, calls: [Call], day: Int) -> Int {
-  require 0 <= day < calls.size
-
-  before = call_before(calls, day)
-  if before >= 0 and day <= before + contract.travel_days { before } else { call_from(calls, day) }
-}
-
-// After the swap, this day is part of a trip that's new, or that's for the work that moves.
-spec fn is_new_travel(
-  contract: Contract,
-  calls: [Call],
-  first: Int,
-  second: Int,
-  day: Int,
-) -> Bool {
-  require 0 <= first < calls.size, 0 <= second < calls.size, 0 <= day < calls.size
-
-  after = swapped(calls, first, second)
-  work = reason_to_travel(contract, after, day)
-  is_as_it_was = work != first
-    and work != second
-    and status_due(contract, calls, day) == :travel
-    and reason_to_travel(contract, calls, day) == work
-  status_due(contract, after, day) == :travel and not is_as_it_was
 }
 
 spec fn adds_travel_clash(schedule: Schedule, actor: Int, first: Int, second: Int) -> Bool {
@@ -98,7 +72,8 @@ pub proof fn calls_move_with_days(days: [Shoot?], first: Int, second: Int) {
   }
 }
 
-pub fn Swap.is_allowed(self, schedule: Schedule) -> Bool {
+pub fn Swap.is_allowed(self, schedule: Schedule, engagements: [Engagement]) -> Bool {
+  proved require are_engagements_of(schedule, engagements)
   require @second < schedule.days.size
 
   // A swap is never refused without a reason.
@@ -132,45 +107,12 @@ pub fn Swap.is_allowed(self, schedule: Schedule) -> Bool {
   (some(early), some(late)) = (schedule.days[@first], schedule.days[@second]) else return false
   not early.is_locked
     and not late.is_locked
-    and can_be_shot_on(schedule, early, @second)
-    and can_be_shot_on(schedule, late, @first)
-    and early.cast.all(actor => @leaves_travel_possible(schedule, actor))
-    and late.cast.all(actor => @leaves_travel_possible(schedule, actor))
+    and can_move(engagements, early, @first, @second)
+    and can_move(engagements, late, @second, @first)
 }
 
-fn can_be_shot_on(schedule: Schedule, shoot: Shoot, day: Size) -> Bool {
-  shoot.cast.all(actor => not schedule.actors[actor].is_unavailable(day))
-}
-
-// Moving one working day can start or end a release, so a trip may appear far from both days.
-fn Swap.leaves_travel_possible(self, schedule: Schedule, actor: Size) -> Bool {
-  proved require @second < schedule.days.size
-  claim result == not adds_travel_clash(schedule, actor, @first, @second)
-
-  person = schedule.actors[actor]
-  if person.absences.is_empty() { return true }
-
-  var calls = schedule.calls(actor)
-  before = daily_statuses(person.contract, calls)
-  calls.swap(@first, @second)
-  prove calls == swapped(calls_in(schedule.days, actor), @first, @second)
-  after = daily_statuses(person.contract, calls)
-  for day, status in after {
-    if status != :travel or not person.is_unavailable(day) { continue }
-    work = end_of_trip(after, day)
-    if work == @first or work == @second { return false }
-    if before[day] != :travel or end_of_trip(before, day) != work { return false }
-  }
-
-  true
-}
-
-// Returns the working day that a day of travel leads to or from.
-fn end_of_trip(statuses: [Status], day: Size) -> Size {
-  if statuses[..day].find_last_where(status => status != :travel) is some(start)
-      and statuses[start] == :work {
-    return start
-  }
-
-  day + (statuses[day..].find(:work) else panic("a trip leads to work or from it"))
+// Everyone in the cast can work on `target`, and make the trips that the move brings.
+fn can_move(engagements: [Engagement], shoot: Shoot, source: Size, target: Size) -> Bool {
+  shoot.cast.all(actor => not engagements[actor].is_absent_between(target, target))
+    and shoot.cast.all(actor => not trips.would_clash(engagements[actor], source, target))
 }

@@ -1,8 +1,9 @@
 import ./contract { Contract }
+import ./engagement { engagements_of }
 import ./samples { actor, local, schedule_of, visitor }
 
 fn allows(schedule: Schedule, first: Size, second: Size) -> Bool {
-  Swap { first, second }.is_allowed(schedule)
+  Swap { first, second }.is_allowed(schedule, engagements_of(schedule))
 }
 
 test "a swap trades two days and leaves the rest" {
