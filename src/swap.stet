@@ -1,8 +1,11 @@
 // Trading what's shot on two days, and the rule for when that's allowed.
-import ./contract { Status }
+part proofs/swap
+
+import ./contract { Contract, Status }
 import ./engagement { Engagement, are_engagements_of, is_absent_on }
 import ./schedule { Schedule, Shoot, calls_in }
-import ./trips { is_new_travel }
+import ./status { Call, call_before, call_from, status_due }
+import ./trips { adds_clash, is_new_travel }
 
 pub data Swap { first: Size, second: Size } where first < second
 
@@ -33,14 +36,6 @@ pub spec fn keeps_fixed_days(before: Schedule, after: Schedule) -> Bool {
   }
 }
 
-spec fn adds_travel_clash(schedule: Schedule, actor: Int, first: Int, second: Int) -> Bool {
-  contract = schedule.actors[actor].contract
-  any day in 0..schedule.days.size {
-    is_absent(schedule, actor, day)
-      and is_new_travel(contract, calls_in(schedule.days, actor), first, second, day)
-  }
-}
-
 // Both are unlocked shooting days. Nobody in either cast is unavailable on the other day, or on a
 // day of a trip that the swap adds or changes.
 pub spec fn may_swap(schedule: Schedule, first: Int, second: Int) -> Bool {
@@ -52,7 +47,7 @@ pub spec fn may_swap(schedule: Schedule, first: Int, second: Int) -> Bool {
 spec fn may_move(schedule: Schedule, source: Int, target: Int) -> Bool {
   schedule.days[source] is some(shoot) and not shoot.is_locked and every actor in shoot.cast {
     not is_absent(schedule, actor, target)
-      and not adds_travel_clash(schedule, actor, min(source, target), max(source, target))
+      and not adds_clash(schedule.actors[actor], calls_in(schedule.days, actor), source, target)
   }
 }
 
@@ -63,13 +58,6 @@ spec fn is_needed_for(statuses: [Status], work: Int, day: Int) -> Bool {
   statuses[work] == :work
     and (every way in day..work { statuses[way] == :travel })
     and every way in work + 1..day + 1 { statuses[way] == :travel }
-}
-
-pub proof fn calls_move_with_days(days: [Shoot?], first: Int, second: Int) {
-  require 0 <= first < second < days.size
-  claim every actor: Int {
-    calls_in(swapped(days, first, second), actor) == swapped(calls_in(days, actor), first, second)
-  }
 }
 
 pub fn Swap.is_allowed(self, schedule: Schedule, engagements: [Engagement]) -> Bool {
@@ -103,16 +91,21 @@ pub fn Swap.is_allowed(self, schedule: Schedule, engagements: [Engagement]) -> B
     }
   }
 
-  proof calls_move_with_days(schedule.days, @first, @second)
-  (some(early), some(late)) = (schedule.days[@first], schedule.days[@second]) else return false
-  not early.is_locked
-    and not late.is_locked
-    and can_move(engagements, early, @first, @second)
-    and can_move(engagements, late, @second, @first)
+  proof allowed_swap_spares_absences(schedule, @first, @second)
+  can_move(schedule, engagements, @first, @second)
+    and can_move(schedule, engagements, @second, @first)
 }
 
-// Everyone in the cast can work on `target`, and make the trips that the move brings.
-fn can_move(engagements: [Engagement], shoot: Shoot, source: Size, target: Size) -> Bool {
-  shoot.cast.all(actor => not engagements[actor].is_absent_between(target, target))
-    and shoot.cast.all(actor => not trips.would_clash(engagements[actor], source, target))
+// What's shot on `source` isn't locked, and its cast can work on `target` and make their new trips.
+fn can_move(schedule: Schedule, engagements: [Engagement], source: Size, target: Size) -> Bool {
+  proved require are_engagements_of(schedule, engagements)
+  proved require source != target, source < schedule.days.size, target < schedule.days.size
+  claim result == may_move(schedule, source, target)
+
+  shoot = schedule.days[source] else return false
+  not shoot.is_locked and shoot.cast.all(actor => {
+    engagement = engagements[actor]
+    not engagement.is_absent_between(target, target)
+      and not trips.would_clash(engagement, source, target)
+  })
 }

@@ -1,6 +1,9 @@
 // Finds whether moving an actor's working day gives them a trip on a date when they're unavailable.
+part proofs/trips
+
 import ./contract { Contract }
 import ./engagement { Engagement, is_absent_on }
+import ./schedule { Actor }
 import ./status { Call, allows_release, call_before, call_from, status_due }
 import ./swap { swapped }
 
@@ -31,29 +34,48 @@ pub spec fn is_new_travel(
   status_due(contract, after, day) == :travel and not is_as_it_was
 }
 
+pub spec fn adds_clash(person: Actor, calls: [Call], first: Int, second: Int) -> Bool {
+  require 0 <= first < calls.size, 0 <= second < calls.size
+
+  any day in 0..calls.size {
+    is_absent_on(person, day) and is_new_travel(person.contract, calls, first, second, day)
+  }
+}
+
+spec fn is_move(calls: [Call], source: Size, target: Size) -> Bool {
+  source != target and source < calls.size and target < calls.size and calls[source] == :called
+}
+
 // Whether a working day has a trip to it, and a trip home from it.
 data Trips { out: Bool, home: Bool }
 
 // A move can start a release, so trips may appear at the working days beside its old and new
 // places, however far off those are. No other trip changes.
 pub fn would_clash(engagement: Engagement, source: Size, target: Size) -> Bool {
-  proved require source < engagement.calls.size, target < engagement.calls.size, source != target
-  proved require engagement.calls[source] == :called, engagement.calls[target] != :day_off
-  claim result == any day in 0..engagement.calls.size {
-    is_absent_on(engagement.person, day)
-      and is_new_travel(engagement.person.contract, engagement.calls, source, target, day)
-  }
+  proved require is_move(engagement.calls, source, target)
+  claim result == adds_clash(engagement.person, engagement.calls, source, target)
 
-  [source, target].any(day => {
-    (previous, next) = engagement.neighbors(day, without: source)
-    [previous, day, next].any(near => {
-      near is some(work) and clashes_at(engagement, work, source, target)
-    })
-  })
+  proof clashes_are_near(engagement, source, target)
+  clashes_near(engagement, source, source, target)
+    or clashes_near(engagement, target, source, target)
+}
+
+fn clashes_near(engagement: Engagement, day: Size, source: Size, target: Size) -> Bool {
+  proved require is_move(engagement.calls, source, target), day == source or day == target
+  claim result == clashes_beside(engagement, source, target, day)
+
+  (previous, next) = engagement.neighbors(day, without: source)
+  clashes_at(engagement, day, source, target)
+    or (previous is some(work) and clashes_at(engagement, work, source, target))
+    or (next is some(work) and clashes_at(engagement, work, source, target))
 }
 
 // After the move, `work` has a trip that clashes, and either the trip or the work is new.
 fn clashes_at(engagement: Engagement, work: Size, source: Size, target: Size) -> Bool {
+  proved require is_move(engagement.calls, source, target), work < engagement.calls.size
+  proved require work == target or engagement.calls[work] == :called
+  claim result == has_new_clash(engagement, source, target, work)
+
   contract = engagement.person.contract
   is_absent_before = engagement.is_absent_between(work - contract.travel_days, work - 1)
   is_absent_after = engagement.is_absent_between(work + 1, work + contract.travel_days)
