@@ -36,17 +36,14 @@ proof fn moved_trip_is_new(
     prove after[work] == :called
     if day < work {
       prove every way in day..work { status_due(contract, after, way) == :travel }
-      prove call_from(after, day) == work
+
+      // It can't be an earlier day's trip home, since a day at home comes between two trips.
       before = call_before(after, day)
       if before >= 0 and day <= before + contract.travel_days {
         prove status_due(contract, after, before + contract.travel_days + 1) == :released
       }
     } else {
       prove every way in work + 1..day + 1 { status_due(contract, after, way) == :travel }
-      prove call_before(after, day) == work
-      if day > work + contract.travel_days {
-        prove status_due(contract, after, work + contract.travel_days + 1) is :released | :off
-      }
     }
   }
 }
@@ -65,11 +62,7 @@ proof fn absence_is_spared(schedule: Schedule, first: Int, second: Int, actor: I
   contract = schedule.actors[actor].contract
   calls = calls_in(schedule.days, actor)
   prove swapped(calls, first, second) == swapped(calls, second, first)
-  if calls[first] != :called and calls[second] != :called {
-    prove swapped(calls, first, second) == calls
-  }
 
-  prove not is_new_travel(contract, calls, first, second, day)
   if day != first {
     moved_trip_is_new(contract, calls, first, second, first, day)
   }

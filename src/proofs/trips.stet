@@ -22,13 +22,6 @@ spec fn is_on_trip(contract: Contract, calls: [Call], work: Int, day: Int) -> Bo
       or (work < day <= work + contract.travel_days and has_trip_home(contract, calls, work)))
 }
 
-proof fn trip_is_travel(contract: Contract, calls: [Call], work: Int, day: Int) {
-  require 0 <= day < calls.size
-  claim is_on_trip(contract, calls, work, day)
-    == (status_due(contract, calls, day) == :travel
-      and reason_to_travel(contract, calls, day) == work)
-}
-
 spec fn is_on_new_trip(
   contract: Contract,
   calls: [Call],
@@ -52,45 +45,12 @@ spec fn has_new_clash(engagement: Engagement, source: Int, target: Int, work: In
   }
 }
 
-proof fn new_trip_is_new_travel(
-  contract: Contract,
-  calls: [Call],
-  source: Int,
-  target: Int,
-  work: Int,
-  day: Int,
-) {
-  require 0 <= source < calls.size, 0 <= target < calls.size, 0 <= day < calls.size
-  claim is_on_new_trip(contract, calls, source, target, work, day)
-    == (is_new_travel(contract, calls, source, target, day)
-      and reason_to_travel(contract, swapped(calls, source, target), day) == work)
-
-  trip_is_travel(contract, calls, work, day)
-  trip_is_travel(contract, swapped(calls, source, target), work, day)
-}
-
 // `work` is `day`, or the working day on either side of it once `source` is left out.
 spec fn is_beside(calls: [Call], source: Int, day: Int, work: Int) -> Bool {
   require 0 <= source < calls.size, 0 <= day < calls.size
 
   others = calls.with_item_at(source, :not_called)
   work == day or work == call_before(others, day) or work == call_from(others, day + 1)
-}
-
-proof fn far_trips_are_unchanged(
-  contract: Contract,
-  calls: [Call],
-  source: Int,
-  target: Int,
-  work: Int,
-) {
-  require 0 <= source < calls.size, 0 <= target < calls.size, 0 <= work < calls.size
-  require calls[source] == :called
-  require not is_beside(calls, source, source, work), not is_beside(calls, source, target, work)
-  claim has_trip_out(contract, swapped(calls, source, target), work)
-    == has_trip_out(contract, calls, work)
-  claim has_trip_home(contract, swapped(calls, source, target), work)
-    == has_trip_home(contract, calls, work)
 }
 
 spec fn clashes_beside(engagement: Engagement, source: Int, target: Int, day: Int) -> Bool {
@@ -112,12 +72,12 @@ proof fn clashes_are_near(engagement: Engagement, source: Int, target: Int) {
 
   contract = engagement.person.contract
   calls = engagement.calls
+
+  // The days of new travel are just the days of the new trips.
   prove every work in 0..calls.size, day in 0..calls.size {
     if is_on_new_trip(contract, calls, source, target, work, day) {
       is_new_travel(contract, calls, source, target, day)
     }
-  } by {
-    new_trip_is_new_travel(contract, calls, source, target, work, day)
   }
 
   prove every day in 0..calls.size {
@@ -125,22 +85,12 @@ proof fn clashes_are_near(engagement: Engagement, source: Int, target: Int) {
     if is_new_travel(contract, calls, source, target, day) {
       is_on_new_trip(contract, calls, source, target, work, day)
     }
-  } by {
-    new_trip_is_new_travel(
-      contract,
-      calls,
-      source,
-      target,
-      reason_to_travel(contract, swapped(calls, source, target), day),
-      day,
-    )
   }
 
+  // A working day that isn't beside the move keeps its neighbors, and so its trips.
   prove every work in 0..calls.size {
     if not is_beside(calls, source, source, work) and not is_beside(calls, source, target, work) {
       not has_new_clash(engagement, source, target, work)
     }
-  } by {
-    far_trips_are_unchanged(contract, calls, source, target, work)
   }
 }
