@@ -86,3 +86,9 @@ test "the largest rate that's accepted is charted to the cent, and one more is r
     message: "the rates are too large to add up",
   }
 }
+
+// Chromium draws this name 214 pixels wide, and it starts 32 from the edge.
+test "a name in Cyrillic capitals ends before the first day" {
+  svg = chart_of(example.replace("Mara Quinn", "МИХАИЛ ЖУЖЕМИШКОВ-ЩУКИН"))
+  expect between(svg, "class='day-off' x='", "'")[0].to_int() is some(left) and left >= 32 + 214
+}
