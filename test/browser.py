@@ -1,0 +1,73 @@
+#!/usr/bin/env python3
+"""Has Chromium draw some charts, and checks that their text fits and can be read."""
+import html
+import json
+import os
+import pathlib
+import re
+import shutil
+import subprocess
+import sys
+
+TOP = pathlib.Path(__file__).resolve().parent.parent
+ALPHABETS = [
+    "".join(map(chr, range(0x21, 0x7F))),
+    "ÀÆÐÑÖØÞßàæðñöøŁŒœŴ",
+    "ΆΉΎΜΦΩαμφω",
+    "АДЖМФШЩЫЮЉаджмфшщыюљ",
+    "—…£€¥₩₨🎬",
+]
+
+
+def production(word, currency="$", rate=100):
+    """The word is in the title, a name, a role and the scenes' ids. There's a swap and a warning."""
+    name = word * 30
+    contract = {"work_rate": rate, "wait_rate": rate, "release_gap": 3}
+    casts = [[name, "Al"], [], [], [name], ["Al"]]
+    ids = [word * 6 + str(n) for n in range(len(casts))]
+    return {
+        "title": word * 70,
+        "currency": currency,
+        "cast": [
+            {"name": name, "contract": contract | {"release_gap": 4}},
+            {"name": "Al", "role": word * 32, "contract": contract, "unavailable": ["2027-03-05"]},
+        ],
+        "scenes": [{"id": id, "cast": cast} for id, cast in zip(ids, casts)],
+        "days": [{"date": f"2027-03-0{n}", "scenes": [id]} for n, id in enumerate(ids, 1)],
+    }
+
+
+def skip(reason):
+    pathlib.Path(os.environ["SKIP_FILE"]).write_text(reason)
+    sys.exit()
+
+
+if not shutil.which("chromium"):
+    skip("Chromium isn't installed")
+if not shutil.which("fc-list") or not subprocess.check_output(["fc-list", "Liberation Sans"]):
+    skip("Liberation Sans, which the chart's style names, isn't installed")
+
+sources = {"the example": json.loads((TOP / "examples/salt-harbor.json").read_text("utf-8"))}
+sources |= {f"a chart of {letter}": production(letter) for letter in "".join(ALPHABETS)}
+for currency in ["", "£", "₩", "CHF ", "МКД ", "MWK "]:
+    for rate in [0.01, 1246.5, 88_888_888.88]:
+        sources[f"{currency}{rate} a day"] = production("a", currency, rate)
+
+charts = [
+    f'<div id="{html.escape(name)}">'
+    + subprocess.run(os.environ["PROGRAM"], input=json.dumps(source), capture_output=True, encoding="utf-8", check=True).stdout
+    + "</div>"
+    for name, source in sources.items()
+]
+script = (TOP / "test/browser.js").read_text("utf-8")
+pathlib.Path("charts.html").write_text(f'<meta charset="utf-8">{"".join(charts)}<script>{script}</script>', "utf-8")
+page = subprocess.run(
+    ["chromium", "--headless", "--no-sandbox", "--disable-gpu", "--user-data-dir=profile", "--dump-dom", "charts.html"],
+    capture_output=True,
+    encoding="utf-8",
+    check=True,
+    timeout=120,
+).stdout
+checked, faults = json.loads(html.unescape(re.search("<body>(.*)</body>", page, re.S)[1]))
+assert checked == len(sources), checked
+assert not faults, f"{len(faults)} faults, such as:\n" + "\n".join(faults[:20])
