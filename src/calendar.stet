@@ -1,7 +1,6 @@
 // Draws the days across the top of the bars, and the columns behind them.
 import markup
-import unicode
-import ./layout { Layout, margin, text_width }
+import ./layout { Layout, margin, shortened, text_width }
 import ./schedule { Schedule, Shoot }
 import ./wording
 
@@ -92,7 +91,7 @@ fn shoot_heading(layout: Layout, shoot: Shoot, number: Int, x: Int) -> Html {
 
   var scenes = List<Html>()
   for line, label in scene_labels(shoot.scenes) {
-    shown = unicode.truncate(label, layout.day_width / 6)
+    shown = shortened(label, 9, layout.day_width)
     scenes.push("<text class='small' x='{x}' y='{scenes_y + line * line_height}'>{shown}</text>")
   }
 

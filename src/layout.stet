@@ -58,14 +58,35 @@ pub fn Layout.right(self) -> Int { @column_right(:total) }
 // The viewer chooses the font, so this is an estimate, in pixels, that errs on the wide side.
 pub fn text_width(text: Str, font_size: Int) -> Int {
   var hundredths = 0
-  for c in text.chars {
-    hundredths += match c {
-      ' ' | ',' | '.' | 'i' | 'l' => 30
-      'M' | 'W' | 'm' | 'w' => 92
-      'A'..='Z' => 72
-      else => 58 * unicode.char_width(c)
-    }
-  }
-
+  for c in text.chars { hundredths += char_width(c) }
   (hundredths * font_size).ceil_div(100)
 }
+
+// Returns hundredths of the font's size, for the widest of a kind of character, in bold.
+fn char_width(c: Char) -> Int {
+  if unicode.char_width(c) == 0 { return 0 }  // such as an accent on the letter before
+  match c {
+    ' ' | ',' | '.' | 'I' | 'i' | 'j' | 'l' => 30
+    '-' | 'f' | 'r' | 't' => 40
+    '0'..='9' | '$' | '£' | '€' | '¥' => 58
+    'M' | 'W' | 'm' | 'w' | '%' | '@' => 102
+    'A'..='Z' | '&' => 78
+    '!'..='~' => 62
+    else => if unicode.is_lower(c) { 98 } else if unicode.is_upper(c) { 110 } else { 126 }
+  }
+}
+
+// Cuts the text short, with an ellipsis, if it's wider than `width` pixels.
+pub fn shortened(text: Str, font_size: Int, width: Int) -> Text {
+  if text_width(text, font_size) <= width { return text }
+
+  var kept = ""
+  for letter in unicode.graphemes(text) {
+    if text_width("{kept}{letter}…", font_size) > width { break }
+    kept.add(letter)
+  }
+
+  "{kept}…"
+}
+
+expect shortened("12A", 9, 32) == "12A" and shortened("104-12A", 9, 32) == "104-…"

@@ -4,12 +4,12 @@ import ./layout { margin, text_width }
 
 const style: Html = embed "style.html"
 
-// Each is a class in style.html. Bold text is measured as if it were a little larger.
-pub table Line | measured_size: Int | height: Int {
-  title        | 26                 | 20
-  subheading   | 20                 | 48
-  summary      | 14                 | 22
-  warning      | 13                 | 20
+// Each is a class in style.html.
+pub table Line | font_size: Int | height: Int {
+  title        | 24             | 20
+  subheading   | 18             | 48
+  summary      | 14             | 22
+  warning      | 13             | 20
 }
 
 pub type Page { parts: List<Html>, pub readonly bottom: Int, right: Int }
@@ -27,7 +27,7 @@ pub fn Page.widen_to(edit self, right: Int) { @right = max(@right, right) }
 pub fn Page.add_line(edit self, line: Line, text: Str) {
   baseline = @bottom + line.height
   @add("<text class='{line.name}' x='{margin}' y='{baseline}'>{text}</text>\n", line.height)
-  @widen_to(margin + text_width(text, line.measured_size))
+  @widen_to(margin + text_width(text, line.font_size))
 }
 
 pub fn Page.svg(self, title: Str) -> Text {
