@@ -92,3 +92,8 @@ test "a name in Cyrillic capitals ends before the first day" {
   svg = chart_of(example.replace("Mara Quinn", "МИХАИЛ ЖУЖЕМИШКОВ-ЩУКИН"))
   expect between(svg, "class='day-off' x='", "'")[0].to_int() is some(left) and left >= 32 + 214
 }
+
+test "a chart that ends with its first month still gives the year" {
+  source = `{"cast": [], "scenes": [], "days": [{"date": "2027-03-30", "scenes": []}]}`
+  expect chart_of(source).contains(">March 2027</text>")
+}
