@@ -69,6 +69,16 @@ class Chart:
         expect(self.marked(part, "day-on", "day-off"), columns, "the columns")
         dates = [(int(each.get("x")), each.text) for each in children(part, "date")]
         expect(dates, [(self.left_of[day] + self.width // 2, str(day.day)) for day in days], "the dates")
+        expect(texts(part, "small"), [f"{day:%a}" for day in days], "the weekdays")
+
+    def months(self, part):
+        """Each month is named with its year over its first column, unless the next one leaves no room."""
+        months = [list(days) for _, days in itertools.groupby(self.production.calendar, lambda day: day.month)]
+        wanted = [
+            (self.left_of[days[0]] + 2, f"{days[0]:%b}" if len(days) < 4 and days != months[-1] else f"{days[0]:%B %Y}")
+            for days in months
+        ]
+        expect([(int(each.get("x")), each.text) for each in children(part, "month")], wanted, "the months")
 
     def shoots(self, part):
         headings = children(part, "shoots")[0].findall(SVG + "g")
@@ -140,6 +150,7 @@ class Chart:
 
     def given_schedule(self, part):
         shoots = self.production.shoots
+        self.months(part)
         self.calendar(part)
         self.shoots(part)
         costs = self.rows(part, shoots, is_swapped=False)

@@ -71,6 +71,8 @@ def productions():
     yield "the README's", json.loads(re.search(r"```json(.*?)```", (TOP / "README.md").read_text("utf-8"), re.S)[1])
     for path in ("examples/salt-harbor.json", "test/data/two-actors.json"):
         yield path, json.loads((TOP / path).read_text("utf-8"))
+    for n in range(31):
+        yield f"day {n + 1} of January's", {"cast": [], "scenes": [], "days": [{"date": f"2027-01-{n + 1:02}", "scenes": []}]}
     for seed in range(400):
         rng = random.Random(seed)
         sizes = (45, 15) if seed % 100 == 0 else (rng.randint(1, 16), rng.randint(0, 6))
