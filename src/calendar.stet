@@ -76,7 +76,7 @@ fn for_each_day(schedule: Schedule, draw: fn(Size) -> Html) -> Html {
 fn month_label(schedule: Schedule, day: Size) -> Text? {
   date = schedule.date(day)
   if day > 0 and date.day > 1 { return none }
-  has_room = date.plus_days(3)?.month == date.month
+  has_room = schedule.date(min(day + 3, schedule.days.size - 1)).month == date.month
   wording.date(if has_room { "%B %Y" } else { "%b" }, date)
 }
 
