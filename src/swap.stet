@@ -3,8 +3,8 @@ part proofs/swap
 
 import ./contract { Contract, Status }
 import ./engagement { Engagement, are_engagements_of, is_absent_on }
-import ./schedule { Schedule, Shoot, calls_in }
-import ./status { Call, call_before, call_from, status_due }
+import ./schedule { Schedule, calls_in }
+import ./status { Call, call_before, status_due }
 import ./trips { adds_clash, is_new_travel }
 
 pub data Swap { first: Size, second: Size } where first < second
@@ -79,8 +79,7 @@ pub fn Swap.is_allowed(self, schedule: Schedule, engagements: [Engagement]) -> B
     }
   }
 
-  // If anyone works or travels on a date when they're unavailable, they already did so, and it
-  // isn't for the work that moves.
+  // If anyone works or travels on a date when they're unavailable, they already did so.
   claim if result {
     every actor in 0..schedule.actors.size, day in 0..schedule.days.size {
       status = @applied_to(schedule).statuses(actor)[day]

@@ -143,7 +143,6 @@ proof fn pay_with_one_more_call(contract: Contract, days: [Shoot?], others: [Cal
   calls = others.with_item_at(day, :called)
   before = call_before(others, day)
   after = call_from(others, day)
-  prove (call_from(others, 0) == others.size) == (before == -1 and after == others.size)
 
   far_pay_is_unchanged(contract, others, day, 0, before + 1)
   far_pay_is_unchanged(contract, others, day, after, others.size)

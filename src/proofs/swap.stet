@@ -33,7 +33,6 @@ proof fn moved_trip_is_new(
 
   after = swapped(calls, first, second)
   if is_needed_for(statuses_due(contract, after), work, day) {
-    prove after[work] == :called
     if day < work {
       prove every way in day..work { status_due(contract, after, way) == :travel }
 
