@@ -50,7 +50,7 @@ pub fn add_swap(edit page: Page, layout: Layout, before: Schedule, suggestion: S
     page.add(bars.actor_row(layout, after, actor, row, page.bottom, change), height: row_height)
   }
 
-  totals = bars.totals_row(layout, after.currency, everyone, page.bottom, -suggestion.saving)
+  totals = bars.totals_row(layout, after, everyone, page.bottom, -suggestion.saving)
   page.add("<text class='note' x='{margin}' y='{page.bottom + 37}'>with unchanged rows</text>")
   page.add(totals, height: row_height)
 }

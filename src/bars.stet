@@ -3,7 +3,7 @@ import markup
 import ./contract { Status }
 import ./layout { Column, Layout, caption_size, margin, row_height, text_width }
 import ./row { Band, Row }
-import ./schedule { Schedule }
+import ./schedule { Schedule, cast_pay }
 import ./wording
 
 // The height also tells the statuses apart, so that the chart still reads in black and white.
@@ -43,11 +43,20 @@ pub fn actor_row(
     """
 }
 
-pub fn totals_row(layout: Layout, currency: Str, everyone: Row, top: Int, change: Int = 0) -> Html {
+pub fn totals_row(
+  layout: Layout,
+  schedule: Schedule,
+  everyone: Row,
+  top: Int,
+  change: Int = 0,
+) -> Html {
+  // The total leaves nobody out, and isn't another schedule's.
+  proved require everyone.bands.sum(band => band.cost) == cast_pay(schedule.actors, schedule.days)
+
   """
     <g class="totals" transform="translate(0 {top})">
     {rule(layout, 0)}<text class="name" x="{margin}" y="24">Whole cast</text>
-    {figures(layout, currency, everyone, change)}</g>
+    {figures(layout, schedule.currency, everyone, change)}</g>
 
     """
 }

@@ -35,7 +35,7 @@ pub fn draw(schedule: Schedule, warnings: [Text]) -> Text {
     page.add(bars.actor_row(layout, schedule, actor, row, page.bottom), height: row_height)
   }
 
-  page.add(bars.totals_row(layout, schedule.currency, everyone, page.bottom), height: row_height)
+  page.add(bars.totals_row(layout, schedule, everyone, page.bottom), height: row_height)
   legend.add_to(edit page)
   for warning in warnings { page.add_line(:warning, "Warning: {warning}.") }
 
