@@ -10,6 +10,7 @@ would save the most, and redraws the rows that the swap changes.
 Open the chart in a browser, and point at a bar or a shooting day for its details. With no file the
 command reads standard input, and with no `-o` it prints the SVG. It exits with 1 for a mistake in
 the schedule, 2 for a bad command line or an unreadable file, and 3 if the chart can't be written.
+It refuses an `-o` that names the schedule's own file.
 
 ## The schedule
 
@@ -60,7 +61,7 @@ unavailable date, and a scene that's on no day, are warnings on the chart and on
   getting to or from the set.
 - Each bar costs its days times the contract's rate. A row's working, travel and waiting figures
   count those days and add up to its total, which is what the contract owes day by day. The whole
-  cast's figures are the sums of the rows'.
+  cast's total, before or after the swap, is what all the contracts owe.
 - A suggested swap moves no locked day or day off. Nobody in the scenes that move is unavailable on
   their new date, or during the trip to it or home from it. Nor does any other trip that the swap
   adds or changes fall on an unavailable date. A swap is ruled out only for one of those reasons.
@@ -75,10 +76,15 @@ valid file is accepted, or that the command never stops on an overflow.
 after the swap.
 
 **Only tested:** decoding the file, matching names, and what's accepted or refused, including the
-largest rates; the warnings; saving the chart; and the SVG itself. A script reads the picture back
-and compares its bars, figures, dates, locks, absences, warnings and swap with a separate, slow model
-(test/model.py). It does that for 400 generated productions of up to 45 shooting days and 15 actors,
-where the model also tries every swap, and for one of 520 days and 300 actors, which the command
-charts in under a second. Nothing checks the colors, or that text fits its space.
+largest rates; the warnings; saving the chart; speed; and the SVG itself, including which rows it
+shows and the whole cast's other figures. A script reads the picture back and compares its bars,
+figures, dates, locks, absences, warnings and swap with a separate, slow model (test/model.py). It
+does that for 400 generated productions of up to 45 shooting days and 15 actors, where the model
+also tries every swap, and for one of 520 days and 300 actors, which the command charts in under a
+second. With hundreds of actors on every day, that size takes a few seconds.
+
+Where Chromium and Liberation Sans are installed, another script checks that Latin, Greek and
+Cyrillic text fits its space, and that the bars' colors differ and their captions stand out. Widths
+are estimated, so text in another script or font may not fit.
 
 The chart has a column for every date, so a mistyped year makes a very wide one.
