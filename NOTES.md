@@ -2,11 +2,6 @@
 
 ## Open questions
 SPEC.md leaves these open. Each says what the program does today.
-- **What is a gap's length?** The calendar days strictly between two working days. Days off count, and so do the days that a released actor would spend traveling.
-- **Is release a duty or a choice?** An actor is released whenever the gap meets the minimum and leaves at least one day at home, even if the trip costs more than waiting would.
-- **Is waiting paid on the company's days off?** Only if the contract says so.
-- **What does it mean to use an unavailable actor?** To have them work or travel on that date. They may be kept waiting through it.
-- **What if the given schedule already uses an unavailable actor?** It's drawn and costed as given, with a warning. The suggested swap needn't cure such a clash, but may leave one only on work or a trip that it doesn't touch. The alternative is to suggest only swaps that leave no clash at all.
 - **Should a very long calendar be refused?** Any span of dates is drawn, with a column for each and no warning. One day typed as 0027 in place of 2027 turns the example into a 250 MB chart, and 9027 into 880 MB, which takes 2.7 GB of memory. The alternative is to refuse a span above some limit, such as ten years.
 - **Should unavailable dates outside the calendar get a warning?** They're accepted in silence, since an actor's diary may run past the shoot. So one with a mistyped year protects nothing.
 
@@ -20,6 +15,11 @@ SPEC.md leaves these open. Each says what the program does today.
 7. The suggested swap saves what the chart says, and no allowed swap saves more.
 
 ## Other rules
+- A gap is the calendar days strictly between two working days. Days off count, and so do the days that a released actor would spend traveling.
+- Release is automatic once the gap meets the minimum and leaves a day at home, even if the trip costs more than waiting would.
+- Waiting is paid on the company's days off only if the contract says so.
+- To use an unavailable actor is to have them work or travel on that date. They may wait through it.
+- A clash in the given schedule is drawn and costed, with a warning. A suggested swap may leave one on work or a trip that it doesn't touch.
 - A scene's cast is matched to the cast list without regard to case, spaces at either end, or how an accent was typed. Scene ids have to match exactly.
 - An actor who is in several of a day's scenes is paid for that day once.
 - `release_gap` and `travel.days` are refused if they're 0. For no travel, leave `travel` out.
