@@ -59,6 +59,49 @@ test "each kind of trouble has its exit code, and leaves the files alone" with s
   })
 }
 
+// Ann Lee works on the first and the last of three shooting days.
+fn plan(second: Str = "2027-03-02", third: Str = "2027-03-03", trip: Int = 0) -> Text {
+  travel = if trip == 0 { "" } else { `, "travel": {"rate": 100, "days": ` + "{trip}}" }
+  """
+    \{"cast": [\{"name": "Ann Lee", "contract": \{"work_rate": 900, "wait_rate": 450{travel}}}],
+    "scenes": [\{"id": "1", "cast": ["Ann Lee"]}, \{"id": "2", "cast": []},
+      \{"id": "3", "cast": ["Ann Lee"]}],
+    "days": [\{"date": "2027-03-01", "scenes": ["1"]}, \{"date": "{second}", "scenes": ["2"]},
+      \{"date": "{third}", "scenes": ["3"]}]}
+    """
+}
+
+fn too_long(first: Str, last: Str, days: Int) -> CommandResult {
+  span = "from {first} to {last}, which is {days} days"
+  CommandResult {
+    exit_code: 1,
+    stderr: "cast-days: the calendar would run {span}, and the most is 1830\n",
+  }
+}
+
+test "a slip in a year or in the travel days is refused, and no chart is made" with scenarios {
+  with_tool(() => {
+    expect run_command("-o old.svg", input: plan(third: "2072-03-03"))
+      == too_long("2027-03-01", "2072-03-03", 16_440)
+    expect run_command("", input: plan(third: "2072-03-03"))
+      == too_long("2027-03-01", "2072-03-03", 16_440)
+    expect run_command("-o new.svg", input: plan(second: "9027-03-02"))
+      == too_long("2027-03-01", "9027-03-02", 2_556_699)
+    expect run_command("", input: plan(trip: 20_000))
+      == too_long("1972-05-28", "2081-12-04", 40_003)
+    expect read_file("old.svg") == "old" and read_file("new.svg") is none
+  })
+}
+
+test "the calendar may have 1830 dates, counting the room for travel" with scenarios {
+  with_tool(() => {
+    expect run_command("-o new.svg", input: plan(third: "2032-03-01", trip: 1)) == CommandResult {}
+    expect read_file("new.svg") is some(chart) and chart.contains(">March 2032</text>")
+    expect run_command("-o old.svg", input: plan(third: "2032-03-02", trip: 1))
+      == too_long("2027-02-28", "2032-03-03", 1831)
+  })
+}
+
 test "whatever fails, the saved chart is the old one or the new one" with scenarios {
   with_tool(() => check_all_or_nothing("in -o old.svg"))
 }
