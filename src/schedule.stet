@@ -65,6 +65,9 @@ pub type Schedule {
   claim has_room_for_travel(@actors, @days)
   claim casts_only(@actors.size, @days)
 
+  // The chart has a column for each day.
+  claim @days.size <= 1830
+
 pub fn Schedule.new(
   take title: Text,
   take currency: Text,
@@ -74,6 +77,7 @@ pub fn Schedule.new(
   take unscheduled_scenes: List<Text> = [],
 ) -> Schedule {
   proved require has_room_for_travel(actors, days), casts_only(actors.size, days)
+  proved require days.size <= 1830
 
   Schedule { title, currency, first_date, actors, days, unscheduled_scenes }
 }
