@@ -2,7 +2,6 @@
 
 ## Open questions
 SPEC.md leaves these open. Each says what the program does today.
-- **Should a very long calendar be refused?** Any span of dates is drawn, with a column for each and no warning. One day typed as 0027 in place of 2027 turns the example into a 250 MB chart, and 9027 into 880 MB, which takes 2.7 GB of memory. The alternative is to refuse a span above some limit, such as ten years.
 - **Should unavailable dates outside the calendar get a warning?** They're accepted in silence, since an actor's diary may run past the shoot. So one with a mistyped year protects nothing.
 
 ## Rules that must always hold
@@ -13,6 +12,7 @@ SPEC.md leaves these open. Each says what the program does today.
 5. A suggested swap never moves a locked day.
 6. A suggested swap never uses an unavailable actor.
 7. The suggested swap saves what the chart says, and no allowed swap saves more.
+8. No chart has more than 1830 dates, and no schedule that fits in 1830 is refused for its length.
 
 ## Other rules
 - A gap is the calendar days strictly between two working days. Days off count, and so do the days that a released actor would spend traveling.
@@ -24,6 +24,7 @@ SPEC.md leaves these open. Each says what the program does today.
 - An actor who is in several of a day's scenes is paid for that day once.
 - `release_gap` and `travel.days` are refused if they're 0. For no travel, leave `travel` out.
 - A scene id that's wider than its day is cut short, and a day with more than six scenes shows five and a count. Pointing at the day lists them in full.
-- The calendar begins and ends with room for the longest trip in any contract.
+- The calendar begins and ends with room for the longest trip in any contract, even that of an actor who is in no scene.
+- A calendar that's too long is refused at once, before names and scenes are matched. Travel days that would take it outside the years 0000 to 9999 have a refusal of their own.
 - A production is refused if all its rates, paid on every day of the calendar, would come to 2^63 cents or more.
 - Of swaps that save the same, the one with the earliest first day is suggested, and then the earliest second day. One that saves nothing is never suggested.

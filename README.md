@@ -46,6 +46,11 @@ can be on several days.
 
 Unknown fields, names and scenes are refused, and so are fractions of a cent. Work or travel on an
 unavailable date, and a scene that's on no day, are warnings on the chart and on standard error.
+
+The calendar is the dates that the chart draws, with room for the longest trip at both ends. It may
+have 1830 dates at most, counting the first and the last. A longer one usually comes from a slip in a
+year or in the travel days, so it's refused, with its first and last dates.
+
 [NOTES.md](NOTES.md) has the choices made where the specification is silent.
 
 ## How sure you can be
@@ -54,6 +59,8 @@ unavailable date, and a scene that's on no day, are warnings on the chart and on
 - Once the JSON is decoded, each actor gets the contract and the unavailable dates that are written
   under their name, and each day's scenes and lock go on its date. A day's cast is everyone in its
   scenes, once each. The calendar has room for any actor's trips around any shooting day.
+- No schedule that's handed to the drawing code has more than 1830 dates. The calendar is no longer
+  than the shoot and the trips need, and the check of its length passes every one that fits.
 - Every row that's handed to the drawing code, before or after the swap, follows that actor's own
   contract. It has exactly one status on each day, and work on just the days whose cast they're in.
 - A gap is a release exactly when it meets that contract's minimum and leaves a day at home after
@@ -86,5 +93,3 @@ second. With hundreds of actors on every day, that size takes a few seconds.
 Where Chromium and Liberation Sans are installed, another script checks that Latin, Greek and
 Cyrillic text fits its space, and that the bars' colors differ and their captions stand out. Widths
 are estimated, so text in another script or font may not fit.
-
-The chart has a column for every date, so a mistyped year makes a very wide one.

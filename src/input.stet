@@ -5,6 +5,9 @@ import unicode
 import ./contract { Contract }
 import ./schedule { Absence, Actor, Schedule, Shoot, casts_only }
 
+// About five years. A longer calendar comes from a slip in a year or in the travel days.
+const max_dates = 1830
+
 type Amount = Decimal(2)
 type Rate = Amount where it >= 0, "can't be negative"
 type Days = Int where it >= 1, "must be at least 1"
@@ -185,7 +188,13 @@ fn calendar_for(production: Production) -> (time.Date, Size) {
   (some(first), some(last)) = (first_shoot.plus_days(-margin), last_shoot.plus_days(margin))
     else fail Invalid { message: "the travel days run off the calendar" }
 
-  (first, time.days_between(first, last) + 1)
+  day_count = time.days_between(first, last) + 1
+  if day_count > max_dates {
+    span = "from {first} to {last}, which is {day_count} days"
+    fail Invalid { message: "the calendar would run {span}, and the most is {max_dates}" }
+  }
+
+  (first, day_count)
 }
 
 // Returns the actors in each scene, by the scene's id.

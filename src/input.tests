@@ -60,6 +60,14 @@ test "a term that's misspelled or out of range is refused" {
     == "the travel days run off the calendar"
 }
 
+test "a calendar that's too long is refused with its dates, as far as there are dates to give" {
+  expect refusal("2027-02-28", "0027-02-28")
+    == "the calendar would run from 0027-02-27 to 2027-03-03, which is 730490 days, and the most is 1830"
+  expect refusal(`"days": 1`, `"days": 740405`)
+    == "the calendar would run from 0000-01-01 to 4054-04-29, which is 1480813 days, and the most is 1830"
+  expect refusal(`"days": 1`, `"days": 740406`) == "the travel days run off the calendar"
+}
+
 test "a schedule needs a shooting day" {
   expect read_schedule(`{"cast": [], "scenes": [], "days": []}`) fails Invalid {
     message: "there are no shooting days",
