@@ -60,10 +60,17 @@ test "each kind of trouble has its exit code, and leaves the files alone" with s
 }
 
 // Ann Lee works on the first and the last of three shooting days.
-fn plan(second: Str = "2027-03-02", third: Str = "2027-03-03", trip: Int = 0) -> Text {
+fn plan(
+  second: Str = "2027-03-02",
+  third: Str = "2027-03-03",
+  trip: Int = 0,
+  unavailable: [Str] = [],
+) -> Text {
   travel = if trip == 0 { "" } else { `, "travel": {"rate": 100, "days": ` + "{trip}}" }
+  diary = unavailable.map(dates => "\"{dates}\"").join(", ")
   """
-    \{"cast": [\{"name": "Ann Lee", "contract": \{"work_rate": 900, "wait_rate": 450{travel}}}],
+    \{"cast": [\{"name": "Ann Lee", "unavailable": [{diary}],
+      "contract": \{"work_rate": 900, "wait_rate": 450{travel}}}],
     "scenes": [\{"id": "1", "cast": ["Ann Lee"]}, \{"id": "2", "cast": []},
       \{"id": "3", "cast": ["Ann Lee"]}],
     "days": [\{"date": "2027-03-01", "scenes": ["1"]}, \{"date": "{second}", "scenes": ["2"]},
@@ -99,6 +106,31 @@ test "the calendar may have 1830 dates, counting the room for travel" with scena
     expect read_file("new.svg") is some(chart) and chart.contains(">March 2032</text>")
     expect run_command("-o old.svg", input: plan(third: "2032-03-02", trip: 1))
       == too_long("2027-02-28", "2032-03-03", 1831)
+  })
+}
+
+test "an unavailable date in the wrong year is reported, and the advice stays" with scenarios {
+  with_tool(() => {
+    warning = "Ann Lee is unavailable on 2026-03-02, which is far from the shoot"
+    printed = run_command("", input: plan(unavailable: ["2026-03-02"]))
+    expect printed.exit_code == 0 and printed.stderr == "cast-days: warning: {warning}\n"
+    expect printed.stdout.contains(">Warning: {warning}.<")
+    expect printed.stdout.contains(">Swap shooting days 1 and 2 to save $450.00<")
+  })
+}
+
+test "the first far-off entry is named, the rest are counted, and nearer ones pass" with scenarios {
+  with_tool(() => {
+    // The calendar is 2027-02-27 to 2027-03-05, so the two spans are just 180 days from it.
+    edges = ["2026-01-01/2026-08-31", "2027-09-01/2028-12-31", "2027-09-02"]
+    expect run_command("-o new.svg", input: plan(trip: 2, unavailable: edges)) == CommandResult {
+      stderr: "cast-days: warning: Ann Lee is unavailable on 2027-09-02, which is far from the shoot\n",
+    }
+
+    several = ["2027-04-01", "2028-03-01/2028-03-05", "2026-09-01", "2026-03-02"]
+    expect run_command("-o new.svg", input: plan(unavailable: several)) == CommandResult {
+      stderr: "cast-days: warning: Ann Lee is unavailable on 2028-03-01/2028-03-05 and 2 more, which are far from the shoot\n",
+    }
   })
 }
 
