@@ -35,7 +35,8 @@ class Actor:
             "released": 0,
         }
         spans = [span.split("/") for span in entry.get("unavailable", [])]
-        self.absent = {day for span in spans for day in dates_through(date(span[0]), date(span[-1]))}
+        self.diary = [(date(span[0]), date(span[-1])) for span in spans]
+        self.absent = {day for first, last in self.diary for day in dates_through(first, last)}
 
     def statuses(self, shoots):
         """Returns the status of each date on which the actor is engaged, in order."""
@@ -118,9 +119,21 @@ class Production:
                 best, least = pair, cost
         return best
 
+    def distance(self, first, last):
+        """The days that an unavailable entry ends before the calendar, or begins after it."""
+        return max((self.calendar[0] - last).days, (first - self.calendar[-1]).days)
+
+    def far_off(self, actor):
+        return [entry for entry in actor.diary if self.distance(*entry) > 180]
+
     def warnings(self):
-        return [
-            f"{actor.name} has to {duty} on {day}, but is unavailable"
-            for actor in self.actors
-            for day, duty in actor.clashes(actor.statuses(self.shoots)).items()
-        ] + [f"scene {id} isn't on any day, so the costs leave it out" for id in self.unscheduled]
+        for actor in self.actors:
+            for day, duty in actor.clashes(actor.statuses(self.shoots)).items():
+                yield f"{actor.name} has to {duty} on {day}, but is unavailable"
+        for id in self.unscheduled:
+            yield f"scene {id} isn't on any day, so the costs leave it out"
+        for actor in filter(self.far_off, self.actors):
+            (first, last), *others = self.far_off(actor)
+            dates = first if first == last else f"{first}/{last}"
+            rest = f" and {len(others)} more, which are" if others else ", which is"
+            yield f"{actor.name} is unavailable on {dates}{rest} far from the shoot"

@@ -67,6 +67,21 @@ def make_production(rng, shooting_days, cast_size):
     return {"currency": rng.choice(["$", "£", "kr ", ""]), "cast": cast, "scenes": scenes, "days": days}
 
 
+def with_long_diaries(rng, source):
+    """Adds unavailable entries on both sides of the calendar, many of them at the edge of far off."""
+    calendar = Production(source).calendar
+    for actor in source["cast"]:
+        for _ in range(rng.choice([0, 1, 1, 2, 4])):
+            distance = rng.choice([1, 179, 180, 180, 181, 181, 365, 200_000]) * DAY
+            length = rng.choice([0, 0, 1, 30, 400]) * DAY
+            before, after = calendar[0] - distance, calendar[-1] + distance
+            spans = [(before - length, before), (after, after + length)]
+            first, last = rng.choice(spans * 5 + [(calendar[0] - 365 * DAY, calendar[-1] + 365 * DAY)])
+            entry = str(first) if first == last and rng.random() < 0.7 else f"{first}/{last}"
+            actor["unavailable"].insert(rng.randint(0, len(actor["unavailable"])), entry)
+    return source
+
+
 def productions():
     yield "the README's", json.loads(re.search(r"```json(.*?)```", (TOP / "README.md").read_text("utf-8"), re.S)[1])
     for path in ("examples/salt-harbor.json", "test/data/two-actors.json"):
@@ -77,6 +92,9 @@ def productions():
         rng = random.Random(seed)
         sizes = (45, 15) if seed % 100 == 0 else (rng.randint(1, 16), rng.randint(0, 6))
         yield f"seed {seed}", make_production(rng, *sizes)
+    for seed in range(400, 500):
+        rng = random.Random(seed)
+        yield f"seed {seed}", with_long_diaries(rng, make_production(rng, rng.randint(1, 10), rng.randint(1, 5)))
 
 
 def situations(production, swap):
@@ -98,6 +116,11 @@ def situations(production, swap):
             yield "a gap a day short"
         if swap and production.calendar[0] in actor.statuses(production.swapped(*swap)).keys() - statuses.keys():
             yield "a swap that needs the calendar's first day"
+        if far_off := production.far_off(actor):
+            yield "one far-off entry" if len(far_off) == 1 else "several far-off entries"
+        for first, last in actor.diary:
+            if (distance := production.distance(first, last)) in (180, 181):
+                yield f"an entry {distance} days {'before' if last < production.calendar[0] else 'after'}"
 
 
 seen = collections.Counter()
@@ -111,5 +134,5 @@ for name, source in productions():
         raise
     seen.update(situations(production, swap))
 
-# The productions really do reach each of the five statuses, and the nine other cases above.
-assert len(seen) == 14 and min(seen.values()) >= 10, seen
+# The productions really do reach each of the five statuses, and the 15 other cases above.
+assert len(seen) == 20 and min(seen.values()) >= 10, seen
