@@ -1,8 +1,7 @@
 # Notes
 
 ## Open questions
-SPEC.md leaves these open. Each says what the program does today.
-- **Should unavailable dates outside the calendar get a warning?** They're accepted in silence, since an actor's diary may run past the shoot. So one with a mistyped year protects nothing.
+None.
 
 ## Rules that must always hold
 1. Each actor has exactly one status on each day, and works on just the days that have one of their scenes.
@@ -13,6 +12,7 @@ SPEC.md leaves these open. Each says what the program does today.
 6. A suggested swap never uses an unavailable actor.
 7. The suggested swap saves what the chart says, and no allowed swap saves more.
 8. No chart has more than 1830 dates, and no schedule that fits in 1830 is refused for its length.
+9. An actor is warned of a far-off unavailable entry exactly when they have one.
 
 ## Other rules
 - A gap is the calendar days strictly between two working days. Days off count, and so do the days that a released actor would spend traveling.
@@ -26,5 +26,7 @@ SPEC.md leaves these open. Each says what the program does today.
 - A scene id that's wider than its day is cut short, and a day with more than six scenes shows five and a count. Pointing at the day lists them in full.
 - The calendar begins and ends with room for the longest trip in any contract, even that of an actor who is in no scene.
 - A calendar that's too long is refused at once, before names and scenes are matched. Travel days that would take it outside the years 0000 to 9999 have a refusal of their own.
+- Far-off warnings come after all the others, in the order of the cast list, and an actor who is in no scene gets one too. They change no status, cost or swap.
+- A far-off span of one day, such as `2026-03-02/2026-03-02`, is named as a date. An entry that's written twice is counted twice.
 - A production is refused if all its rates, paid on every day of the calendar, would come to 2^63 cents or more.
 - Of swaps that save the same, the one with the earliest first day is suggested, and then the earliest second day. One that saves nothing is never suggested.

@@ -51,6 +51,10 @@ The calendar is the dates that the chart draws, with room for the longest trip a
 have 1830 dates at most, counting the first and the last. A longer one usually comes from a slip in a
 year or in the travel days, so it's refused, with its first and last dates.
 
+An unavailable entry is far off if it ends more than 180 days before the calendar's first date, or
+begins more than 180 days after its last. Each actor who has any gets one warning, which names the
+first in their list and counts the rest. These two limits won't catch every mistyped year.
+
 [NOTES.md](NOTES.md) has the choices made where the specification is silent.
 
 ## How sure you can be
@@ -74,6 +78,8 @@ year or in the travel days, so it's refused, with its first and last dates.
   adds or changes fall on an unavailable date. A swap is ruled out only for one of those reasons.
 - The suggested swap saves what it says, and no allowed swap saves more. Of equal ones it's the
   earliest. The chart says that no swap saves money only if no allowed swap does.
+- A far-off warning is made for an actor exactly when one of their unavailable entries is far off,
+  and it's in the list of warnings. Its words, its place in the list and showing it are only tested.
 
 The proofs start after the JSON is decoded and a scene's names are matched to the cast list, and
 stop where rows and amounts become SVG. They're about runs that finish, so they don't say that a
@@ -83,10 +89,10 @@ valid file is accepted, or that the command never stops on an overflow.
 after the swap.
 
 **Only tested:** decoding the file, matching names, and what's accepted or refused, including the
-largest rates; the warnings; saving the chart; speed; and the SVG itself, including which rows it
+largest rates; the other warnings; saving the chart; speed; and the SVG itself, including which rows it
 shows and the whole cast's other figures. A script reads the picture back and compares its bars,
 figures, dates, locks, absences, warnings and swap with a separate, slow model (test/model.py). It
-does that for 400 generated productions of up to 45 shooting days and 15 actors, where the model
+does that for 500 generated productions of up to 45 shooting days and 15 actors, where the model
 also tries every swap, and for one of 520 days and 300 actors, which the command charts in under a
 second. With hundreds of actors on every day, that size takes a few seconds.
 

@@ -88,8 +88,8 @@ pub fn Schedule.swap_shoots(edit self, first: Size, second: Size) {
   @days.swap(first, second)
 }
 
-pub fn Schedule.date(self, day: Size) -> time.Date {
-  @first_date.plus_days(day) else panic("each day of the calendar has a date")
+pub fn Schedule.date(self, day: Int) -> time.Date {
+  @first_date.plus_days(day) else panic("each day of the calendar or of an absence has a date")
 }
 
 // Shooting days are numbered from 1, as on a call sheet.

@@ -22,3 +22,16 @@ test "a scene that's on no day is reported" {
   expect warnings_for(sample.replace(`["1", "2A"]`, `["1"]`))
     == ["scene 2A isn't on any day, so the costs leave it out"]
 }
+
+test "far-off entries come last, in the cast's order, even for an actor who is in no scene" {
+  source = sample
+    .replace(`["1", "2A"]`, `["1"]`)
+    .replace(`"name": "Zoë",`, `"name": "Zoë", "unavailable": ["9999-12-31", "2027-03-02"],`)
+    .replace(`"2027-03-03"`, `"0000-01-01/0000-01-01", "2026-03-03"`)
+  expect warnings_for(source) == [
+    "Zoë has to work on 2027-03-02, but is unavailable",
+    "scene 2A isn't on any day, so the costs leave it out",
+    "Zoë is unavailable on 9999-12-31, which is far from the shoot",
+    "Bo is unavailable on 0000-01-01 and 1 more, which are far from the shoot",
+  ]
+}
