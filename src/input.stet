@@ -121,6 +121,9 @@ fn schedule_for(production: Production) -> Schedule {
     has_just(result.days, production.days, result.first_date, scene_casts_of(production))
   }
 
+  // The calendar is no longer than it has to be, so what's far from it is judged by the right ends.
+  claim if succeeds { not fits_in(production, result.days.size - 1) }
+
   (first_date, day_count) = calendar_for(production)
   scene_casts = scene_casts_of(production)
 
