@@ -88,13 +88,14 @@ valid file is accepted, or that the command never stops on an overflow.
 **Also checked on every run:** the suggested saving is the difference between the bars before and
 after the swap.
 
-**Only tested:** decoding the file, matching names, and what's accepted or refused, including the
-largest rates; the other warnings; saving the chart; speed; and the SVG itself, including which rows it
-shows and the whole cast's other figures. A script reads the picture back and compares its bars,
-figures, dates, locks, absences, warnings and swap with a separate, slow model (test/model.py). It
-does that for 500 generated productions of up to 45 shooting days and 15 actors, where the model
-also tries every swap, and for one of 520 days and 300 actors, which the command charts in under a
-second. With hundreds of actors on every day, that size takes a few seconds.
+**Only tested:** decoding the file, matching names, and what else is accepted or refused, including
+the largest rates; the words of a refusal; the other warnings; saving the chart; speed; and the SVG
+itself, including which rows it shows and the whole cast's other figures. A script reads the picture
+back and compares its bars, figures, dates, locks, absences, warnings and swap with a separate, slow
+model (test/model.py). It does that for 500 generated productions of up to 45 shooting days and 15
+actors, where the model also tries every swap, for one with all 1830 dates, and for one of 520 days
+and 300 actors, which the command charts in under a second. With hundreds of actors on every day,
+that size takes a few seconds. Shooting on nearly all of 1830 dates, with 300 actors, takes about ten.
 
 Where Chromium and Liberation Sans are installed, another script checks that Latin, Greek and
 Cyrillic text fits its space, and that the bars' colors differ and their captions stand out. Widths

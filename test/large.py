@@ -1,5 +1,5 @@
 #!/usr/bin/env python3
-"""Charts a long production with the built program, then audits the picture against the input."""
+"""Charts long productions with the built program, then audits each picture against the input."""
 import datetime
 import random
 import sys
@@ -10,9 +10,9 @@ from audit import audit
 START = datetime.date(2027, 1, 4)
 
 
-def make_production(shooting_days, cast_size):
+def make_production(shooting_days, cast_size, per_week=5):
     rng = random.Random(1)
-    dates = [str(START + datetime.timedelta(n // 5 * 7 + n % 5)) for n in range(shooting_days)]
+    dates = [str(START + datetime.timedelta(n // per_week * 7 + n % per_week)) for n in range(shooting_days)]
     cast = []
     for n in range(cast_size):
         contract = {
@@ -37,3 +37,6 @@ def make_production(shooting_days, cast_size):
 # By default this is two years of a daily serial.
 sizes = [int(argument) for argument in sys.argv[1:]] or [520, 300]
 assert audit(make_production(*sizes), "large.json"), "no swap was suggested"
+
+# With two days of travel at each end, this is the longest calendar, with shooting on all that it can.
+assert audit(make_production(1826, 100, per_week=7), "longest.json"), "no swap was suggested"
