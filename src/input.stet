@@ -3,7 +3,7 @@ import json { Json }
 import time
 import unicode
 import ./contract { Contract }
-import ./schedule { Absence, Actor, Schedule, Shoot, casts_only }
+import ./schedule { Absence, Actor, Location, Scene, Schedule, Shoot, casts_only, sets_only }
 
 // About five years. A longer calendar comes from a slip in a year or in the travel days.
 const max_dates = 1830
@@ -17,12 +17,14 @@ data Production is Json {
   title: Text = "Cast working days",
   currency: Text = "$",
   cast: List<CastEntry>,
+  locations: List<LocationEntry> = [],
   scenes: List<SceneEntry>,
   days: List<DayEntry>,
 }
 
 data CastEntry { name: Name, role: Text = "", contract: Terms, unavailable: List<Dates> = [] }
-data SceneEntry { id: Name, cast: List<Text> }
+data LocationEntry { name: Name, unavailable: List<Dates> = [] }
+data SceneEntry { id: Name, cast: List<Text>, location: Name?, after: List<Text> = [] }
 data DayEntry { date: time.Date, scenes: List<Text>, locked: Bool = false }
 data Travel { days: Days, rate: Rate }
 
@@ -86,10 +88,10 @@ spec fn is_read_from(person: Actor, member: CastEntry, first_date: time.Date) ->
 }
 
 // The shoot has the entry's scenes and lock. Its cast is everyone in those scenes, and nobody else.
-spec fn is_shoot_of(shoot: Shoot, entry: DayEntry, scene_casts: Map<Text, List<Size>>) -> Bool {
+spec fn is_shoot_of(shoot: Shoot, entry: DayEntry, scenes: Map<Text, Scene>) -> Bool {
   shoot.scenes == entry.scenes and shoot.is_locked == entry.locked and every actor: Size {
     shoot.cast.has(actor)
-      == any id in entry.scenes { scene_casts.get(id) is some(cast) and cast.has(actor) }
+      == any id in entry.scenes { scenes.get(id) is some(scene) and scene.cast.has(actor) }
   }
 }
 
@@ -98,11 +100,11 @@ spec fn has_just(
   days: [Shoot?],
   entries: [DayEntry],
   first_date: time.Date,
-  scene_casts: Map<Text, List<Size>>,
+  scenes: Map<Text, Scene>,
 ) -> Bool {
   (every entry in entries {
     days.get(time.days_between(first_date, entry.date)) is some(some(shoot))
-      and is_shoot_of(shoot, entry, scene_casts)
+      and is_shoot_of(shoot, entry, scenes)
   })
     and every day in 0..days.size {
       days[day] is none or any entry in entries { time.days_between(first_date, entry.date) == day }
@@ -118,18 +120,18 @@ fn schedule_for(production: Production) -> Schedule {
   }
 
   claim if succeeds {
-    has_just(result.days, production.days, result.first_date, scene_casts_of(production))
+    has_just(result.days, production.days, result.first_date, scenes_of(production))
   }
 
   // The calendar is no longer than it has to be, so what's far from it is judged by the right ends.
   claim if succeeds { not fits_in(production, result.days.size - 1) }
 
   (first_date, day_count) = calendar_for(production)
-  scene_casts = scene_casts_of(production)
+  scenes = scenes_of(production)
 
   var days = List.filled_by<Shoot?>(day_count, _ => none)
   for at, entry in production.days {
-    invariant has_just(days, production.days[..at], first_date, scene_casts)
+    invariant has_just(days, production.days[..at], first_date, scenes)
     invariant days.size == day_count and casts_only(production.cast.size, days)
     invariant every day in 0..day_count, member in production.cast {
       if days[day] is not none { trip_days(member) <= day < day_count - trip_days(member) }
@@ -137,7 +139,7 @@ fn schedule_for(production: Production) -> Schedule {
 
     edit day = days[time.days_between(first_date, entry.date)]
     if day is not none { fail Invalid { message: "{entry.date} is listed twice" } }
-    day = shoot_of(entry, scene_casts)
+    day = shoot_of(entry, scenes)
   }
 
   actors = production.cast.map(entry => actor_of(entry, first_date))
@@ -145,9 +147,17 @@ fn schedule_for(production: Production) -> Schedule {
     fail Invalid { message: "the rates are too large to add up" }
   }
 
+  locations = production.locations.map(entry => Location {
+    name: entry.name,
+    absences: absences_of(entry.unavailable, first_date),
+  })
+
   scheduled = Set.of(production.days.flat_map(entry => entry.scenes))
-  unscheduled_scenes = scene_casts.keys().filter(id => not scheduled.has(id))
-  Schedule(production.title, production.currency, first_date, actors, days, unscheduled_scenes)
+  unscheduled_scenes = scenes.keys().filter(id => not scheduled.has(id))
+  Schedule(
+    production.title, production.currency, first_date, actors, days, unscheduled_scenes, locations,
+    scenes,
+  )
 }
 
 spec fn trip_days(member: CastEntry) -> Int { member.contract.travel?.days else 0 }
@@ -200,52 +210,83 @@ fn calendar_for(production: Production) -> (time.Date, Size) {
   (first, day_count)
 }
 
-// Returns the actors in each scene, by the scene's id.
-fn scene_casts_of(production: Production) -> Map<Text, List<Size>> {
+// Returns each scene by its id, with the names in it matched to the cast and the locations.
+fn scenes_of(production: Production) -> Map<Text, Scene> {
   claim if succeeds {
-    every _, cast in result {
-      every actor in cast { actor < production.cast.size }
+    sets_only(production.locations.size, result) and every _, scene in result {
+      every actor in scene.cast { actor < production.cast.size }
     }
   }
 
-  var actors = Map<Text, Size>()
-  for actor, entry in production.cast {
-    invariant every _, known in actors { known < production.cast.size }
+  actors = positions_of(production.cast.map(entry => entry.name), "the cast")
+  locations = positions_of(production.locations.map(entry => entry.name), "the locations")
+  ids = Set.of(production.scenes.map<Text>(entry => entry.id))
 
-    key = unicode.name_key(entry.name)
-    if actors.has(key) {
-      fail Invalid { message: `"` + entry.name + `" is in the cast twice` }
-    }
-
-    actors[key] = actor
-  }
-
-  var casts = Map<Text, List<Size>>()
-  for scene in production.scenes {
-    if casts.has(scene.id) { fail Invalid { message: "scene {scene.id} is listed twice" } }
-    casts[scene.id] = scene.cast.map(name => {
+  var scenes = Map<Text, Scene>()
+  for entry in production.scenes {
+    if scenes.has(entry.id) { fail Invalid { message: "scene {entry.id} is listed twice" } }
+    cast = entry.cast.map(name => {
       actors.get(unicode.name_key(name))
-        else fail Invalid { message: "scene {scene.id} needs \"{name}\", who isn't in the cast" }
+        else fail Invalid { message: "scene {entry.id} needs \"{name}\", who isn't in the cast" }
     })
+
+    check_after(entry, ids)
+    scenes[entry.id] = Scene { cast, location: location_of(entry, locations), after: entry.after }
   }
 
-  casts
+  scenes
 }
 
-fn shoot_of(entry: DayEntry, scene_casts: Map<Text, List<Size>>) -> Shoot {
-  claim if succeeds { is_shoot_of(result, entry, scene_casts) }
+// Returns each name's position in the list, by the key that names are matched on.
+fn positions_of(names: [Name], list: Str) -> Map<Text, Size> {
+  claim if succeeds {
+    every _, position in result { position < names.size }
+  }
+
+  var positions = Map<Text, Size>()
+  for position, name in names {
+    invariant every _, known in positions { known < names.size }
+
+    key = unicode.name_key(name)
+    if positions.has(key) { fail Invalid { message: "\"{name}\" is in {list} twice" } }
+    positions[key] = position
+  }
+
+  positions
+}
+
+fn location_of(entry: SceneEntry, locations: Map<Text, Size>) -> Size? {
+  name = try entry.location
+  locations.get(unicode.name_key(name))
+    else fail Invalid { message: "scene {entry.id} is at \"{name}\", which isn't in the locations" }
+}
+
+fn check_after(entry: SceneEntry, ids: Set<Text>) {
+  for id in entry.after {
+    if id == entry.id {
+      fail Invalid { message: "scene {id} can't come after itself" }
+    }
+
+    if not ids.has(id) {
+      fail Invalid { message: "scene {entry.id} comes after scene {id}, which isn't in the scenes" }
+    }
+  }
+}
+
+fn shoot_of(entry: DayEntry, scenes: Map<Text, Scene>) -> Shoot {
+  claim if succeeds { is_shoot_of(result, entry, scenes) }
 
   var parts = List<Size>()
   for at, id in entry.scenes {
     invariant every actor: Size {
       parts.has(actor) == any done in entry.scenes[..at] {
-        scene_casts.get(done) is some(cast) and cast.has(actor)
+        scenes.get(done) is some(scene) and scene.cast.has(actor)
       }
     }
 
-    scene_cast = scene_casts.get(id)
+    scene = scenes.get(id)
       else fail Invalid { message: "{entry.date} has scene {id}, which isn't in the scenes" }
-    parts.extend(scene_cast)
+    parts.extend(scene.cast)
   }
 
   Shoot(entry.scenes, parts, is_locked: entry.locked)
@@ -262,12 +303,15 @@ fn actor_of(entry: CastEntry, first_date: time.Date) -> Actor {
     pays_days_off: terms.pays_days_off,
   }
 
-  absences = entry.unavailable.map(dates => Absence {
+  absences = absences_of(entry.unavailable, first_date)
+  Actor { name: entry.name, role: entry.role, contract, absences }
+}
+
+fn absences_of(unavailable: [Dates], first_date: time.Date) -> List<Absence> {
+  unavailable.map(dates => Absence {
     first: time.days_between(first_date, dates.first),
     last: time.days_between(first_date, dates.last),
   })
-
-  Actor { name: entry.name, role: entry.role, contract, absences }
 }
 
 // No total, in any order of the days, can be more than every rate paid on every day.

@@ -1,7 +1,8 @@
 const sample: Str = embed "../test/data/two-actors.json"
+const pier: Str = embed "../test/data/pier.json"
 
-fn refusal(old_text: Str, new_text: Str) -> Text {
-  _ = read_schedule(sample.replace(old_text, new_text)) catch e { return e.message }
+fn refusal(old_text: Str, new_text: Str, source: Str = sample) -> Text {
+  _ = read_schedule(source.replace(old_text, new_text)) catch e { return e.message }
   "accepted"
 }
 
@@ -43,6 +44,34 @@ test "names that are repeated or unknown are refused" {
   expect refusal(`"id": "2A"`, `"id": "1"`) == "scene 1 is listed twice"
   expect refusal(`["1"]`, `["3"]`) == "2027-02-28 has scene 3, which isn't in the scenes"
   expect refusal("2027-02-28", "2027-03-02") == "2027-03-02 is listed twice"
+}
+
+test "a scene has its orders as written, and a location that's matched as an actor is" {
+  schedule = read_schedule(pier)
+  expect schedule.locations == [
+    Location { name: "Café" },
+    Location { name: "The pier", absences: [Absence { first: 1, last: 2 }] },
+  ]
+  expect schedule.scenes.keys() == ["1", "4", "3"]
+  expect schedule.scenes.values() == [
+    Scene { cast: [0], location: 0 },
+    Scene { cast: [], location: 1, after: ["3", "1"] },
+    Scene { cast: [0] },
+  ]
+}
+
+test "a location that's unknown, blank or doubled is refused" {
+  expect refusal(" the PIER", "Pier", pier) == `scene 4 is at "Pier", which isn't in the locations`
+  expect refusal(" the PIER", " ", pier) == `"scenes[1].location": can't be blank`
+  expect refusal("Café", "", pier) == `"locations[0].name": can't be blank`
+  expect refusal("Café", "the pier ", pier) == `"The pier" is in the locations twice`
+}
+
+test "a scene can't come after itself or an unknown scene, but a circle is accepted" {
+  expect refusal(`"3", "1"`, `"3", "4"`, pier) == "scene 4 can't come after itself"
+  expect refusal(`"3", "1"`, `"3", "44"`, pier)
+    == "scene 4 comes after scene 44, which isn't in the scenes"
+  expect refusal(`"id": "3"`, `"id": "3", "after": ["4"]`, pier) == "accepted"
 }
 
 test "a term that's misspelled or out of range is refused" {

@@ -1,5 +1,5 @@
-// A production's cast and calendar. Days are numbered from 0, which is `first_date`, and actors by
-// their position in `actors`.
+// A production's cast, scenes and calendar. Days are numbered from 0, which is `first_date`, and
+// actors and locations by their positions in their lists.
 import time
 import ./contract { Contract, Status }
 import ./pay { pay_due }
@@ -19,6 +19,11 @@ pub fn Actor.is_unavailable(self, day: Int) -> Bool {
 pub fn Actor.clashes(self, day: Int, status: Status) -> Bool {
   status is :work | :travel and @is_unavailable(day)
 }
+
+pub data Location { name: Text, absences: List<Absence> = [] }
+
+// `after` has the ids of the scenes that have to be finished before this one starts.
+pub data Scene { cast: List<Size>, location: Size? = none, after: List<Text> = [] }
 
 // What's shot on one day. `cast` has each actor who is in any of its scenes.
 pub type Shoot {
@@ -53,6 +58,12 @@ pub spec fn casts_only(actor_count: Int, days: [Shoot?]) -> Bool {
   }
 }
 
+pub spec fn sets_only(location_count: Int, scenes: Map<Text, Scene>) -> Bool {
+  every _, scene in scenes {
+    if scene.location is some(location) { location < location_count }
+  }
+}
+
 pub type Schedule {
   pub readonly title: Text,
   pub readonly currency: Text,
@@ -60,10 +71,13 @@ pub type Schedule {
   pub readonly actors: List<Actor>,
   pub readonly days: List<Shoot?>,  // none is a day off
   pub readonly unscheduled_scenes: List<Text>,
+  pub readonly locations: List<Location>,
+  pub readonly scenes: Map<Text, Scene>,  // by id, in the order that they were written
 }
   // A trip that ran off the calendar would be neither drawn nor paid.
   claim has_room_for_travel(@actors, @days)
   claim casts_only(@actors.size, @days)
+  claim sets_only(@locations.size, @scenes)
 
   // The chart has a column for each day.
   claim @days.size <= 1830
@@ -75,11 +89,13 @@ pub fn Schedule.new(
   take actors: List<Actor>,
   take days: List<Shoot?>,
   take unscheduled_scenes: List<Text> = [],
+  take locations: List<Location> = [],
+  take scenes: Map<Text, Scene> = Map(),
 ) -> Schedule {
   proved require has_room_for_travel(actors, days), casts_only(actors.size, days)
-  proved require days.size <= 1830
+  proved require days.size <= 1830, sets_only(locations.size, scenes)
 
-  Schedule { title, currency, first_date, actors, days, unscheduled_scenes }
+  Schedule { title, currency, first_date, actors, days, unscheduled_scenes, locations, scenes }
 }
 
 pub fn Schedule.swap_shoots(edit self, first: Size, second: Size) {
