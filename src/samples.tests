@@ -1,7 +1,7 @@
 // Builds small schedules for tests.
 import time
 import ./contract { Contract }
-import ./schedule { Absence, Actor, Schedule, Shoot }
+import ./schedule { Absence, Actor, Location, Scene, Schedule, Shoot }
 
 pub const local = Contract { work_rate: 1000, wait_rate: 100, release_gap: 4 }
 pub const visitor = Contract { ..local, travel_days: 1, travel_rate: 30 }
@@ -21,6 +21,24 @@ pub fn schedule_of(actors: [Actor], days: Str) -> Schedule {
 }
 
 pub fn with_days(actors: [Actor], days: [Shoot?]) -> Schedule {
-  first_date = time.Date.of(2027, 3, 1) else panic("that's a date")
-  Schedule("Test", "$", first_date, copy actors, copy days)
+  Schedule("Test", "$", first_date(), copy actors, copy days)
 }
+
+// Each word of `days` is a shooting day, and each of its letters is a scene with no cast. Scene p
+// is at the pier, which is `shut` on some days.
+pub fn scenes_on(days: Str, shut: [Int] = []) -> Schedule {
+  pier = Location { name: "The pier", absences: shut.map(day => Absence { first: day, last: day }) }
+  var scenes = Map<Text, Scene>()
+  for id in letters("abcp") {
+    scenes[id] = Scene { cast: [], location: if id == "p" { 0 } else { none } }
+  }
+
+  shoots = days.words().map<Shoot?>(word => Shoot(letters(word), []))
+  Schedule("Test", "$", first_date(), [], shoots, [], [pier], scenes)
+}
+
+fn letters(word: Str) -> List<Text> {
+  word.bytes.filter(mark => mark.is_letter()).map(letter => "{Char(letter)}")
+}
+
+fn first_date() -> time.Date { time.Date.of(2027, 3, 1) else panic("that's a date") }

@@ -22,6 +22,10 @@ pub fn Actor.clashes(self, day: Int, status: Status) -> Bool {
 
 pub data Location { name: Text, absences: List<Absence> = [] }
 
+pub fn Location.is_unavailable(self, day: Int) -> Bool {
+  @absences.any(absence => absence.first <= day <= absence.last)
+}
+
 // `after` has the ids of the scenes that have to be finished before this one starts.
 pub data Scene { cast: List<Size>, location: Size? = none, after: List<Text> = [] }
 
@@ -106,6 +110,11 @@ pub fn Schedule.swap_shoots(edit self, first: Size, second: Size) {
 
 pub fn Schedule.date(self, day: Int) -> time.Date {
   @first_date.plus_days(day) else panic("each day of the calendar or of an absence has a date")
+}
+
+pub fn Schedule.location_of(self, id: Str) -> read Location? {
+  scene = try @scenes.get(id)
+  @locations[try scene.location]
 }
 
 // Shooting days are numbered from 1, as on a call sheet.

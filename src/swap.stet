@@ -27,6 +27,15 @@ pub spec fn is_absent(schedule: Schedule, actor: Int, day: Int) -> Bool {
   is_absent_on(schedule.actors[actor], day)
 }
 
+// The scene is at a location that's unavailable on this day.
+pub spec fn is_shut_out(schedule: Schedule, id: Text, day: Int) -> Bool {
+  schedule.scenes.get(id) is some(scene)
+    and scene.location is some(location)
+    and any absence in schedule.locations[location].absences {
+      absence.first <= day and day <= absence.last
+    }
+}
+
 // Every locked day and every day off stays as it was.
 pub spec fn keeps_fixed_days(before: Schedule, after: Schedule) -> Bool {
   every day in 0..before.days.size {
@@ -37,7 +46,7 @@ pub spec fn keeps_fixed_days(before: Schedule, after: Schedule) -> Bool {
 }
 
 // Both are unlocked shooting days. Nobody in either cast is unavailable on the other day, or on a
-// day of a trip that the swap adds or changes.
+// day of a trip that the swap adds or changes. No scene's location is unavailable on its new day.
 pub spec fn may_swap(schedule: Schedule, first: Int, second: Int) -> Bool {
   0 <= first < second < schedule.days.size
     and may_move(schedule, first, second)
@@ -45,10 +54,13 @@ pub spec fn may_swap(schedule: Schedule, first: Int, second: Int) -> Bool {
 }
 
 spec fn may_move(schedule: Schedule, source: Int, target: Int) -> Bool {
-  schedule.days[source] is some(shoot) and not shoot.is_locked and every actor in shoot.cast {
-    not is_absent(schedule, actor, target)
-      and not adds_clash(schedule.actors[actor], calls_in(schedule.days, actor), source, target)
-  }
+  schedule.days[source] is some(shoot)
+    and not shoot.is_locked
+    and (every id in shoot.scenes { not is_shut_out(schedule, id, target) })
+    and every actor in shoot.cast {
+      not is_absent(schedule, actor, target)
+        and not adds_clash(schedule.actors[actor], calls_in(schedule.days, actor), source, target)
+    }
 }
 
 // The day is the working day itself, or part of the trip to it or home from it.
@@ -95,16 +107,23 @@ pub fn Swap.is_allowed(self, schedule: Schedule, engagements: [Engagement]) -> B
     and can_move(schedule, engagements, @second, @first)
 }
 
-// What's shot on `source` isn't locked, and its cast can work on `target` and make their new trips.
+// What's shot on `source` isn't locked, its cast can work on `target` and make their new trips, and
+// its locations can be had on `target`.
 fn can_move(schedule: Schedule, engagements: [Engagement], source: Size, target: Size) -> Bool {
   proved require are_engagements_of(schedule, engagements)
   proved require source != target, source < schedule.days.size, target < schedule.days.size
   claim result == may_move(schedule, source, target)
 
   shoot = schedule.days[source] else return false
-  not shoot.is_locked and shoot.cast.all(actor => {
+  if shoot.is_locked { return false }
+
+  has_cast = shoot.cast.all(actor => {
     engagement = engagements[actor]
     not engagement.is_absent_between(target, target)
       and not trips.would_clash(engagement, source, target)
+  })
+
+  has_cast and not shoot.scenes.any(id => {
+    schedule.location_of(id) is some(location) and location.is_unavailable(target)
   })
 }

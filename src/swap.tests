@@ -1,6 +1,6 @@
 import ./contract { Contract }
 import ./engagement { engagements_of }
-import ./samples { actor, local, schedule_of, visitor }
+import ./samples { actor, local, scenes_on, schedule_of, visitor }
 
 fn allows(schedule: Schedule, first: Size, second: Size) -> Bool {
   Swap { first, second }.is_allowed(schedule, engagements_of(schedule))
@@ -55,4 +55,16 @@ test "the trip home can't take over the clash of the trip out" {
 test "a trip that the swap leaves as it was keeps its clash" {
   distant = actor(Contract { ..visitor, travel_days: 2 }, absent: [5])
   expect allows(schedule_of([distant], "_ _ . a a _ _"), 2, 3)
+}
+
+test "a scene can't move to a date when its location is unavailable, in either direction" {
+  schedule = scenes_on("a . bp . a", shut: [0, 4])
+  expect not allows(schedule, 0, 2) and not allows(schedule, 2, 4)
+  expect allows(schedule, 1, 2) and allows(schedule, 2, 3) and allows(schedule, 0, 4)
+}
+
+test "a location's clash may stay or be mended, but its day isn't reused" {
+  schedule = scenes_on("p a p", shut: [0])
+  expect allows(schedule, 1, 2) and allows(schedule, 0, 1)
+  expect not allows(schedule, 0, 2)
 }
