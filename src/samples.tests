@@ -24,14 +24,16 @@ pub fn with_days(actors: [Actor], days: [Shoot?]) -> Schedule {
   Schedule("Test", "$", first_date(), copy actors, copy days)
 }
 
-// Each word of `days` is a shooting day, and each of its letters is a scene with no cast. Scene p
-// is at the pier, which is `shut` on some days.
+// Each word of `days` is a shooting day, and each of its letters is a scene with no cast. Scene b
+// comes after scene a, and scene p is at the pier, which is `shut` on some days.
 pub fn scenes_on(days: Str, shut: [Int] = []) -> Schedule {
   pier = Location { name: "The pier", absences: shut.map(day => Absence { first: day, last: day }) }
-  var scenes = Map<Text, Scene>()
-  for id in letters("abcp") {
-    scenes[id] = Scene { cast: [], location: if id == "p" { 0 } else { none } }
-  }
+  scenes: Map<Text, Scene> = Map.of_pairs([
+    ("a", Scene { cast: [] }),
+    ("b", Scene { cast: [], after: ["a"] }),
+    ("c", Scene { cast: [] }),
+    ("p", Scene { cast: [], location: 0 }),
+  ])
 
   shoots = days.words().map<Shoot?>(word => Shoot(letters(word), []))
   Schedule("Test", "$", first_date(), [], shoots, [], [pier], scenes)

@@ -117,6 +117,24 @@ pub fn Schedule.location_of(self, id: Str) -> read Location? {
   @locations[try scene.location]
 }
 
+pub spec fn is_on(days: [Shoot?], id: Text, day: Int) -> Bool {
+  days.get(day) is some(some(shoot)) and shoot.scenes.has(id)
+}
+
+// Returns the days that each scheduled scene is on, in order and once each.
+pub fn Schedule.scene_days(self) -> Map<Text, List<Size>> {
+  var scene_days = Map<Text, List<Size>>()
+  for day, planned in @days {
+    shoot = planned else continue
+    for id in shoot.scenes {
+      edit days = scene_days.get_or_insert(id, [])
+      if days.last() != day { days.push(day) }
+    }
+  }
+
+  scene_days
+}
+
 // Shooting days are numbered from 1, as on a call sheet.
 pub fn Schedule.shooting_number(self, day: Size) -> Int {
   @days[..day].count(earlier => earlier is not none) + 1

@@ -1,5 +1,6 @@
 // Finds the allowed swap that saves the most.
 import ./engagement { engagements_of }
+import ./orders { Orders }
 import ./savings { Savings, true_saving }
 import ./schedule { Schedule }
 import ./swap { Swap, may_swap }
@@ -38,7 +39,7 @@ pub fn best_swap(schedule: Schedule) -> Suggestion? {
   claim is_best(schedule, result)
   claim if result is some(best) {
     best.swap.second < schedule.days.size
-      and best.swap.is_allowed(schedule, engagements_of(schedule))
+      and best.swap.is_allowed(schedule, engagements_of(schedule), Orders.of(schedule))
       and best.saving > 0
   }
 
@@ -48,6 +49,7 @@ pub fn best_swap(schedule: Schedule) -> Suggestion? {
   }
 
   savings = Savings.of(schedule)
+  orders = Orders.of(schedule)
   shooting_days = List.filled_by<Size>(schedule.days.size, day => day)
     .filter(day => schedule.days[day] is not none)
 
@@ -77,7 +79,7 @@ pub fn best_swap(schedule: Schedule) -> Suggestion? {
       saving = savings.by(swap)
 
       // Pricing a swap is cheaper than checking it, so it comes first.
-      if saving > most and swap.is_allowed(schedule, savings.engagements) {
+      if saving > most and swap.is_allowed(schedule, savings.engagements, orders) {
         best = swap
         most = saving
       }

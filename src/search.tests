@@ -139,6 +139,7 @@ test "every cost, every swap and the best one match the model" (
   expect schedule.total() == model_cost(people, days)
 
   savings = Savings.of(schedule)
+  orders = Orders.of(schedule)
   var best: Suggestion? = none
   for first in 0..days.size {
     for second in first + 1..days.size {
@@ -148,7 +149,7 @@ test "every cost, every swap and the best one match the model" (
       saving = model_cost(people, days) - model_cost(people, after)
       is_allowed = model_allows(people, days, after, [first, second])
       expect savings.by(Swap { first, second }) == saving
-      expect Swap { first, second }.is_allowed(schedule, savings.engagements) == is_allowed
+      expect Swap { first, second }.is_allowed(schedule, savings.engagements, orders) == is_allowed
       if is_allowed and saving > (best?.saving else 0) { best = suggestion(first, second, saving) }
     }
   }

@@ -3,6 +3,7 @@ part proofs/swap
 
 import ./contract { Contract, Status }
 import ./engagement { Engagement, are_engagements_of, is_absent_on }
+import ./orders { Orders, is_in_order }
 import ./schedule { Schedule, calls_in }
 import ./status { Call, call_before, status_due }
 import ./trips { adds_clash, is_new_travel }
@@ -13,6 +14,11 @@ pub spec fn swapped<T: Exact>(days: [T], first: Int, second: Int) -> [T] {
   require 0 <= first < days.size, 0 <= second < days.size
 
   days.with_item_at(first, days[second]).with_item_at(second, days[first])
+}
+
+// Returns the day that what's shot on `day` ends up on.
+pub fn Swap.destination(self, day: Size) -> Size {
+  if day == @first { @second } else if day == @second { @first } else { day }
 }
 
 pub fn Swap.applied_to(self, schedule: Schedule) -> Schedule {
@@ -46,11 +52,14 @@ pub spec fn keeps_fixed_days(before: Schedule, after: Schedule) -> Bool {
 }
 
 // Both are unlocked shooting days. Nobody in either cast is unavailable on the other day, or on a
-// day of a trip that the swap adds or changes. No scene's location is unavailable on its new day.
+// day of a trip that the swap adds or changes. No scene's location is unavailable on its new day,
+// and none of them is left on either side of a broken order.
 pub spec fn may_swap(schedule: Schedule, first: Int, second: Int) -> Bool {
   0 <= first < second < schedule.days.size
     and may_move(schedule, first, second)
     and may_move(schedule, second, first)
+    and is_in_order(schedule.scenes, swapped(schedule.days, first, second), first)
+    and is_in_order(schedule.scenes, swapped(schedule.days, first, second), second)
 }
 
 spec fn may_move(schedule: Schedule, source: Int, target: Int) -> Bool {
@@ -72,7 +81,12 @@ spec fn is_needed_for(statuses: [Status], work: Int, day: Int) -> Bool {
     and every way in work + 1..day + 1 { statuses[way] == :travel }
 }
 
-pub fn Swap.is_allowed(self, schedule: Schedule, engagements: [Engagement]) -> Bool {
+pub fn Swap.is_allowed(
+  self,
+  schedule: Schedule,
+  engagements: [Engagement],
+  orders: Orders,
+) -> Bool {
   proved require are_engagements_of(schedule, engagements)
   require @second < schedule.days.size
 
@@ -105,6 +119,14 @@ pub fn Swap.is_allowed(self, schedule: Schedule, engagements: [Engagement]) -> B
   proof allowed_swap_spares_absences(schedule, @first, @second)
   can_move(schedule, engagements, @first, @second)
     and can_move(schedule, engagements, @second, @first)
+    and @keeps_order(schedule, orders, @first)
+    and @keeps_order(schedule, orders, @second)
+}
+
+// Once the swap is made, no scene that it moves from `source` is on either side of a broken order.
+fn Swap.keeps_order(self, schedule: Schedule, orders: Orders, source: Size) -> Bool {
+  shoot = schedule.days[source] else return true
+  shoot.scenes.all(id => orders.hold_for(id, self))
 }
 
 // What's shot on `source` isn't locked, its cast can work on `target` and make their new trips, and

@@ -3,7 +3,7 @@ import ./engagement { engagements_of }
 import ./samples { actor, local, scenes_on, schedule_of, visitor }
 
 fn allows(schedule: Schedule, first: Size, second: Size) -> Bool {
-  Swap { first, second }.is_allowed(schedule, engagements_of(schedule))
+  Swap { first, second }.is_allowed(schedule, engagements_of(schedule), Orders.of(schedule))
 }
 
 test "a swap trades two days and leaves the rest" {
@@ -58,13 +58,37 @@ test "a trip that the swap leaves as it was keeps its clash" {
 }
 
 test "a scene can't move to a date when its location is unavailable, in either direction" {
-  schedule = scenes_on("a . bp . a", shut: [0, 4])
+  schedule = scenes_on("c . cp . c", shut: [0, 4])
   expect not allows(schedule, 0, 2) and not allows(schedule, 2, 4)
   expect allows(schedule, 1, 2) and allows(schedule, 2, 3) and allows(schedule, 0, 4)
 }
 
 test "a location's clash may stay or be mended, but its day isn't reused" {
-  schedule = scenes_on("p a p", shut: [0])
+  schedule = scenes_on("p c p", shut: [0])
   expect allows(schedule, 1, 2) and allows(schedule, 0, 1)
   expect not allows(schedule, 0, 2)
+}
+
+test "neither side of an order can be moved past the other" {
+  schedule = scenes_on(". a . b .")
+  expect not allows(schedule, 1, 4) and not allows(schedule, 0, 3) and not allows(schedule, 1, 3)
+  expect allows(schedule, 0, 1) and allows(schedule, 1, 2) and allows(schedule, 2, 3)
+}
+
+test "an order may share a date, and binds nothing if a scene is on no day" {
+  expect allows(scenes_on("ba ."), 0, 1)
+  expect allows(scenes_on(". b"), 0, 1) and allows(scenes_on("a ."), 0, 1)
+}
+
+test "an order is judged by one scene's first date and the other's last" {
+  schedule = scenes_on(". a ab b .")
+  expect allows(schedule, 0, 1) and allows(schedule, 3, 4)
+  expect not allows(schedule, 1, 2) and not allows(schedule, 2, 3) and not allows(schedule, 2, 4)
+}
+
+test "a broken order may stay if neither scene moves, and otherwise has to be mended" {
+  schedule = scenes_on("c b . a .")
+  expect allows(schedule, 0, 2) and allows(schedule, 1, 3) and allows(schedule, 1, 4)
+  expect not allows(schedule, 1, 2) and not allows(schedule, 2, 3)
+  expect not allows(scenes_on("b bc a"), 0, 1)
 }
