@@ -1,12 +1,21 @@
 // Finds what's wrong with a schedule that can still be drawn and costed.
-import ./schedule { Actor, Schedule }
+import ./orders { Orders }
+import ./schedule { Absence, Schedule }
 
 // A diary may run this many days past either end of the calendar. Any further may be a wrong year.
 const near_days = 180
 
 pub fn find(schedule: Schedule) -> List<Text> {
   claim every person in schedule.actors {
-    if far_off_warning(schedule, person) is some(warning) { result.has(warning) }
+    if far_off_warning(schedule, person.name, person.absences) is some(warning) {
+      result.has(warning)
+    }
+  }
+
+  claim every place in schedule.locations {
+    if far_off_warning(schedule, place.name, place.absences) is some(warning) {
+      result.has(warning)
+    }
   }
 
   var warnings = List<Text>()
@@ -22,17 +31,42 @@ pub fn find(schedule: Schedule) -> List<Text> {
     warnings.push("scene {id} isn't on any day, so the costs leave it out")
   }
 
-  warnings + schedule.actors.filter_map(person => far_off_warning(schedule, person))
+  warnings
+    + schedule.actors.filter_map(person => far_off_warning(schedule, person.name, person.absences))
+    + scene_warnings(schedule)
+    + schedule.locations.filter_map(place => far_off_warning(schedule, place.name, place.absences))
 }
 
-fn far_off_warning(schedule: Schedule, person: Actor) -> Text? {
+fn scene_warnings(schedule: Schedule) -> List<Text> {
+  scene_days = schedule.scene_days()
+  orders = Orders.of(schedule)
+
+  var warnings = List<Text>()
+  for id, scene in schedule.scenes {
+    days = scene_days.get(id) else continue
+    if schedule.location_of(id) is some(place) {
+      for day in days.filter(day => place.is_unavailable(day)) {
+        warnings.push("scene {id} is on {schedule.date(day)}, but {place.name} is unavailable")
+      }
+    }
+
+    for earlier in Set.of(scene.after) {
+      if not orders.is_broken(id, earlier) { continue }
+      warnings.push("scene {id} starts before scene {earlier} is finished")
+    }
+  }
+
+  warnings
+}
+
+fn far_off_warning(schedule: Schedule, name: Str, absences: [Absence]) -> Text? {
   // There's one exactly when an entry ends long before the first day, or begins long after the
   // last.
-  claim (result is not none) == any absence in person.absences {
+  claim (result is not none) == any absence in absences {
     0 - absence.last > 180 or absence.first - (schedule.days.size - 1) > 180
   }
 
-  far_off = person.absences.filter(absence => {
+  far_off = absences.filter(absence => {
     absence.last < -near_days or absence.first >= schedule.days.size + near_days
   })
 
@@ -40,5 +74,5 @@ fn far_off_warning(schedule: Schedule, person: Actor) -> Text? {
   (first, last) = (schedule.date(named.first), schedule.date(named.last))
   dates = if first == last { "{first}" } else { "{first}/{last}" }
   rest = if far_off.size == 1 { ", which is" } else { " and {far_off.size - 1} more, which are" }
-  "{person.name} is unavailable on {dates}{rest} far from the shoot"
+  "{name} is unavailable on {dates}{rest} far from the shoot"
 }

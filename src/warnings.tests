@@ -1,6 +1,7 @@
 import ./input
 
 const sample: Str = embed "../test/data/two-actors.json"
+const pier: Str = embed "../test/data/pier.json"
 
 fn warnings_for(source: Str) -> List<Text> { find(input.read_schedule(source)) }
 
@@ -23,7 +24,7 @@ test "a scene that's on no day is reported" {
     == ["scene 2A isn't on any day, so the costs leave it out"]
 }
 
-test "far-off entries come last, in the cast's order, even for an actor who is in no scene" {
+test "actors' far-off entries follow, in the cast's order, even for an actor who is in no scene" {
   source = sample
     .replace(`["1", "2A"]`, `["1"]`)
     .replace(`"name": "Zoë",`, `"name": "Zoë", "unavailable": ["9999-12-31", "2027-03-02"],`)
@@ -33,5 +34,31 @@ test "far-off entries come last, in the cast's order, even for an actor who is i
     "scene 2A isn't on any day, so the costs leave it out",
     "Zoë is unavailable on 9999-12-31, which is far from the shoot",
     "Bo is unavailable on 0000-01-01 and 1 more, which are far from the shoot",
+  ]
+}
+
+test "a scene has its location's clashes by date, then its broken orders as written, once each" {
+  source = pier
+    .replace(`["3", "1"]`, `["3", "1", "3"]`)
+    .replace(`"scenes": ["4"]`, `"scenes": ["4", "4"]`)
+    .replace(`"scenes": ["3"]`, `"scenes": ["1", "3", "4"]`)
+  expect warnings_for(source) == [
+    "scene 4 is on 2027-03-02, but The pier is unavailable",
+    "scene 4 is on 2027-03-03, but The pier is unavailable",
+    "scene 4 starts before scene 3 is finished",
+    "scene 4 starts before scene 1 is finished",
+  ]
+}
+
+test "the scenes' warnings follow the actors', and the locations' far-off entries come last" {
+  source = pier
+    .replace(`"name": "Ann"`, `"name": "Ann", "unavailable": ["2026-03-02"]`)
+    .replace(`"name": "Café"`, `"name": "Café", "unavailable": ["2028-03-01", "2026-03-01"]`)
+    .replace(`"scenes": ["3"]`, `"scenes": []`)
+  expect warnings_for(source) == [
+    "scene 3 isn't on any day, so the costs leave it out",
+    "Ann is unavailable on 2026-03-02, which is far from the shoot",
+    "scene 4 is on 2027-03-02, but The pier is unavailable",
+    "Café is unavailable on 2028-03-01 and 1 more, which are far from the shoot",
   ]
 }
