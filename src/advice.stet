@@ -10,11 +10,13 @@ import ./search { Suggestion, is_best }
 import ./swap { Swap }
 import ./wording
 
-pub fn add_no_swap(edit page: Page) {
+pub fn add_no_swap(edit page: Page, schedule: Schedule) {
+  is_bound = schedule.scenes.any((_, scene) => scene.location is not none or scene.after.size > 0)
+  needs = if is_bound { " and locations, and with their scenes in order," } else { "" }
   page.add_line(:subheading, "No swap saves money")
   page.add_line(
     :summary,
-    "No two unlocked days with available actors are cheaper the other way round.",
+    "No two unlocked days with available actors{needs} are cheaper the other way round.",
   )
 }
 

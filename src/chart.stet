@@ -12,7 +12,7 @@ import ./wording
 
 pub fn draw(schedule: Schedule, warnings: [Text]) -> Text {
   // The chart only says that no swap saves money if none does.
-  claim before advice.add_no_swap(_) { search.is_best(schedule, none) }
+  claim before advice.add_no_swap(_, _) { search.is_best(schedule, none) }
 
   rows = schedule.rows()
   everyone = Row.joined(rows)
@@ -41,7 +41,7 @@ pub fn draw(schedule: Schedule, warnings: [Text]) -> Text {
 
   match suggestion {
     some(best) => advice.add_swap(edit page, layout, schedule, best)
-    none => advice.add_no_swap(edit page)
+    none => advice.add_no_swap(edit page, schedule)
   }
 
   page.svg(schedule.title)

@@ -1,6 +1,7 @@
 import ./input
 
 const example: Str = embed "../examples/salt-harbor.json"
+const pier: Str = embed "../test/data/pier.json"
 
 fn chart_of(source: Str) -> Text { draw(input.read_schedule(source), []) }
 
@@ -71,6 +72,20 @@ test "the chart says so when no swap helps" {
     example.replace(`, "locked": true`, "").replace(`"scenes": ["`, `"locked": true, "scenes": ["`)
   )
   expect svg.contains(">No swap saves money<") and not svg.contains("class='swapped'")
+  expect svg.contains(
+    ">No two unlocked days with available actors are cheaper the other way round.<"
+  )
+}
+
+test "the chart doesn't blame the actors when a location or an order rules out the saving" {
+  only_location = pier.replace(`, "after": ["3", "1"]`, "")
+  only_order = pier
+    .replace(`, "location": "CAFE\u0301"`, "")
+    .replace(`, "location": " the PIER", "after": ["3", "1"]`, "")
+    .replace(`"id": "3"`, `"id": "3", "after": ["4"]`)
+  expect chart_of(each(only_location, only_order)).contains(
+    ">No two unlocked days with available actors and locations, and with their scenes in order, are cheaper the other way round.<"
+  )
 }
 
 // Four days at this rate come to within 3 cents of the largest Int.
