@@ -167,6 +167,9 @@ class Chart:
         production = self.production
         if part[0].text == "No swap saves money":
             expect(children(part, "actor", "totals"), [], "the rows under no swap")
+            needs = " and locations, and with their scenes in order," * bool(production.location_of or production.after)
+            reason = f"No two unlocked days with available actors{needs} are cheaper the other way round."
+            expect(texts(part, "summary"), [reason], "the explanation")
             return ()
 
         *numbers, saving = re.fullmatch(r"Swap shooting days (\d+) and (\d+) to save (.*)", part[0].text).groups()

@@ -1,4 +1,5 @@
 """A slow, plain reading of README.md and NOTES.md, in dates and names. The audit judges by it."""
+import collections
 import datetime
 import itertools
 from decimal import Decimal
@@ -18,12 +19,22 @@ def cents(amount):
     return int(Decimal(str(amount)) * 100)
 
 
-class Actor:
+class Resource:
+    """An actor or a location."""
+
     def __init__(self, entry):
-        terms = entry["contract"]
-        travel = terms.get("travel", {"days": 0, "rate": 0})
         self.name = entry["name"]
         self.key = self.name.lower()
+        spans = [span.split("/") for span in entry.get("unavailable", [])]
+        self.diary = [(date(span[0]), date(span[-1])) for span in spans]
+        self.absent = {day for first, last in self.diary for day in dates_through(first, last)}
+
+
+class Actor(Resource):
+    def __init__(self, entry):
+        super().__init__(entry)
+        terms = entry["contract"]
+        travel = terms.get("travel", {"days": 0, "rate": 0})
         self.trip = travel["days"]
         self.minimum = terms.get("release_gap")
         self.pays_days_off = terms.get("pays_days_off", False)
@@ -34,9 +45,6 @@ class Actor:
             "rest": 0,
             "released": 0,
         }
-        spans = [span.split("/") for span in entry.get("unavailable", [])]
-        self.diary = [(date(span[0]), date(span[-1])) for span in spans]
-        self.absent = {day for first, last in self.diary for day in dates_through(first, last)}
 
     def statuses(self, shoots):
         """Returns the status of each date on which the actor is engaged, in order."""
@@ -86,6 +94,11 @@ class Production:
         days = sorted(source["days"], key=lambda day: day["date"])
         self.currency = source.get("currency", "$")
         self.actors = [Actor(entry) for entry in source["cast"]]
+        self.locations = [Resource(entry) for entry in source.get("locations", [])]
+        by_key = {location.key: location for location in self.locations}
+        self.scenes = list(scene_casts)
+        self.location_of = {each["id"]: by_key[each["location"].lower()] for each in source["scenes"] if "location" in each}
+        self.after = {each["id"]: each["after"] for each in source["scenes"] if each.get("after")}
         self.shoots = {date(day["date"]): Shoot(day, scene_casts) for day in days}
         scheduled = {scene for day in days for scene in day["scenes"]}
         self.unscheduled = [scene for scene in scene_casts if scene not in scheduled]
@@ -98,7 +111,38 @@ class Production:
     def pay(self, shoots):
         return sum(actor.pay(actor.statuses(shoots)) for actor in self.actors)
 
+    def shut_out(self, shoots):
+        """Pairs each scene with each date on which it's at an unavailable location, by date."""
+        return [
+            (scene, day)
+            for day, shoot in shoots.items()
+            for scene in set(shoot.scenes) & self.location_of.keys()
+            if day in self.location_of[scene].absent
+        ]
+
+    def broken_orders(self, shoots):
+        """Pairs each scene with each that it should come after and doesn't, as they're written."""
+        dates = collections.defaultdict(list)
+        for day, shoot in shoots.items():
+            for scene in shoot.scenes:
+                dates[scene].append(day)
+        return [
+            (scene, named)
+            for scene, after in self.after.items()
+            for named in dict.fromkeys(after)
+            if dates[scene] and dates[named] and min(dates[scene]) < max(dates[named])
+        ]
+
     def allows(self, first, second):
+        after = self.swapped(first, second)
+        moved = set(after[first].scenes + after[second].scenes)
+        return (
+            self.cast_allows(first, second)
+            and not any(day in (first, second) for _, day in self.shut_out(after))
+            and not any(moved & set(order) for order in self.broken_orders(after))
+        )
+
+    def cast_allows(self, first, second):
         if self.shoots[first].is_locked or self.shoots[second].is_locked:
             return False
 
@@ -123,8 +167,8 @@ class Production:
         """The days that an unavailable entry ends before the calendar, or begins after it."""
         return max((self.calendar[0] - last).days, (first - self.calendar[-1]).days)
 
-    def far_off(self, actor):
-        return [entry for entry in actor.diary if self.distance(*entry) > 180]
+    def far_off(self, resource):
+        return [entry for entry in resource.diary if self.distance(*entry) > 180]
 
     def warnings(self):
         for actor in self.actors:
@@ -132,8 +176,20 @@ class Production:
                 yield f"{actor.name} has to {duty} on {day}, but is unavailable"
         for id in self.unscheduled:
             yield f"scene {id} isn't on any day, so the costs leave it out"
-        for actor in filter(self.far_off, self.actors):
-            (first, last), *others = self.far_off(actor)
+        yield from self.far_off_warnings(self.actors)
+
+        of_scene = collections.defaultdict(list)
+        for id, day in self.shut_out(self.shoots):
+            of_scene[id].append(f"scene {id} is on {day}, but {self.location_of[id].name} is unavailable")
+        for id, named in self.broken_orders(self.shoots):
+            of_scene[id].append(f"scene {id} starts before scene {named} is finished")
+        for id in self.scenes:
+            yield from of_scene[id]
+        yield from self.far_off_warnings(self.locations)
+
+    def far_off_warnings(self, resources):
+        for resource in filter(self.far_off, resources):
+            (first, last), *others = self.far_off(resource)
             dates = first if first == last else f"{first}/{last}"
             rest = f" and {len(others)} more, which are" if others else ", which is"
-            yield f"{actor.name} is unavailable on {dates}{rest} far from the shoot"
+            yield f"{resource.name} is unavailable on {dates}{rest} far from the shoot"

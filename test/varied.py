@@ -70,7 +70,7 @@ def make_production(rng, shooting_days, cast_size):
 def with_long_diaries(rng, source):
     """Adds unavailable entries on both sides of the calendar, many of them at the edge of far off."""
     calendar = Production(source).calendar
-    for actor in source["cast"]:
+    for resource in source["cast"] + source.get("locations", []):
         for _ in range(rng.choice([0, 1, 1, 2, 4])):
             distance = rng.choice([1, 179, 180, 180, 181, 181, 365, 200_000]) * DAY
             length = rng.choice([0, 0, 1, 30, 400]) * DAY
@@ -78,7 +78,23 @@ def with_long_diaries(rng, source):
             spans = [(before - length, before), (after, after + length)]
             first, last = rng.choice(spans * 5 + [(calendar[0] - 365 * DAY, calendar[-1] + 365 * DAY)])
             entry = str(first) if first == last and rng.random() < 0.7 else f"{first}/{last}"
-            actor["unavailable"].insert(rng.randint(0, len(actor["unavailable"])), entry)
+            resource["unavailable"].insert(rng.randint(0, len(resource["unavailable"])), entry)
+    return source
+
+
+def with_orders_and_locations(rng, source):
+    """An order may be repeated or in a circle, and a location may be unused or named in another case."""
+    dates = sorted(day["date"] for day in source["days"])
+    source["locations"] = [
+        {"name": f"Café <{n}>", "unavailable": ["/".join(sorted(rng.choices(dates, k=rng.randint(1, 2))))]}
+        for n in range(rng.randrange(4))
+    ]
+    share = rng.choice([0, 0.1, 0.3])
+    for scene in source["scenes"]:
+        if source["locations"] and rng.random() < 0.3:
+            scene["location"] = rng.choice([str, str.upper])(rng.choice(source["locations"])["name"])
+        if rng.random() < share:
+            scene["after"] = rng.choices([other["id"] for other in source["scenes"] if other is not scene], k=rng.randrange(4))
     return source
 
 
@@ -95,6 +111,10 @@ def productions():
     for seed in range(400, 500):
         rng = random.Random(seed)
         yield f"seed {seed}", with_long_diaries(rng, make_production(rng, rng.randint(1, 10), rng.randint(1, 5)))
+    for seed in range(500, 1000):
+        rng = random.Random(seed)
+        source = with_orders_and_locations(rng, make_production(rng, rng.randint(2, 12), rng.randint(1, 5)))
+        yield f"seed {seed}", with_long_diaries(rng, source) if seed % 4 == 0 else source
 
 
 def situations(production, swap):
@@ -103,6 +123,11 @@ def situations(production, swap):
     yield "a swap" if swap else "no swap"
     if not production.actors:
         yield "no cast"
+    if any(map(production.far_off, production.locations)):
+        yield "a location's far-off entry"
+    for trouble, find in (("a shut location", production.shut_out), ("a broken order", production.broken_orders)):
+        if swap and find(shoots):
+            yield f"{trouble} that {'stays' if find(production.swapped(*swap)) == find(shoots) else 'is mended'}"
 
     for actor in production.actors:
         statuses = actor.statuses(shoots)
@@ -134,5 +159,5 @@ for name, source in productions():
         raise
     seen.update(situations(production, swap))
 
-# The productions really do reach each of the five statuses, and the 15 other cases above.
-assert len(seen) == 20 and min(seen.values()) >= 10, seen
+# The productions really do reach each of the five statuses, and the 20 other cases above.
+assert len(seen) == 25 and min(seen.values()) >= 10, seen
