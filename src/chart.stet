@@ -5,18 +5,19 @@ import ./calendar
 import ./layout { Layout, row_height }
 import ./legend
 import ./page { Page }
+import ./plan { Plan }
 import ./row { Row }
 import ./schedule { Schedule }
 import ./search
 import ./wording
 
-pub fn draw(schedule: Schedule, warnings: [Text]) -> Text {
+pub fn draw(plan: Plan, warnings: [Text]) -> Text {
   // The chart only says that no swap saves money if none does.
-  claim before advice.add_no_swap(_, _) { search.is_best(schedule, none) }
+  claim before advice.add_no_swap(_, _) { search.is_best(plan.given, none) }
 
+  schedule = plan.given
   rows = schedule.rows()
   everyone = Row.joined(rows)
-  suggestion = search.best_swap(schedule)
   layout = Layout.of(schedule, everyone.total())
 
   var page = Page.new(layout.right())
@@ -27,7 +28,7 @@ pub fn draw(schedule: Schedule, warnings: [Text]) -> Text {
   top = page.bottom
   bottom = top + calendar.dates_height + calendar.shoots_height(schedule) + rows.size * row_height
   page.add(calendar.columns(layout, schedule, top, bottom))
-  if suggestion is some(best) { page.add(advice.highlights(layout, best.swap, top, bottom)) }
+  page.add(advice.highlights(layout, plan, top, bottom))
   page.add(calendar.dates(layout, schedule, top), height: calendar.dates_height)
   page.add(calendar.shoots(layout, schedule, page.bottom), height: calendar.shoots_height(schedule))
   page.add(bars.headings(layout, page.bottom - 8))
@@ -39,10 +40,13 @@ pub fn draw(schedule: Schedule, warnings: [Text]) -> Text {
   legend.add_to(edit page)
   for warning in warnings { page.add_line(:warning, "Warning: {warning}.") }
 
-  match suggestion {
-    some(best) => advice.add_swap(edit page, layout, schedule, best)
-    none => advice.add_no_swap(edit page, schedule)
+  match plan.steps {
+    [] => advice.add_no_swap(edit page, schedule)
+    [only] => advice.add_swap(edit page, layout, schedule, only)
+    else => advice.add_swaps(edit page, plan)
   }
+
+  if not plan.steps.is_empty() { advice.add_changed_rows(edit page, layout, plan) }
 
   page.svg(schedule.title)
 }

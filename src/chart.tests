@@ -1,9 +1,13 @@
 import ./input
+import ./plan { SwapCount }
 
 const example: Str = embed "../examples/salt-harbor.json"
 const pier: Str = embed "../test/data/pier.json"
+const seven_days: Str = embed "../test/data/seven-days.json"
 
-fn chart_of(source: Str) -> Text { draw(input.read_schedule(source), []) }
+fn chart_of(source: Str, swaps: SwapCount = 1) -> Text {
+  draw(Plan.of(input.read_schedule(source), swaps), [])
+}
 
 fn between(text: Str, start: Str, end: Str) -> List<Str> {
   text.split_text(start).list()[1..].map(rest => rest.cut_text(end).0)
@@ -65,6 +69,32 @@ test "the swap says what moves, and redraws just the rows that change" {
 
   expect rows[1].contains(">−$9,600.00<") and rows[2].contains(">+$980.00<")
   expect total_in(between(advice, `<g class="totals"`, "</g>")[0]) == 10_883_075 - 862_000
+}
+
+test "a longer plan lists each swap, and redraws the rows and scenes once, as it leaves them" {
+  (top, some(advice)) = chart_of(seven_days, swaps: 5).cut_text("class='subheading'")
+    else panic("there's always advice")
+  expect top.contains("the cast costs $7,300.00")
+  expect advice.contains(">Make 3 swaps to save $2,600.00<")
+  expect between(advice, "class='summary'", "<").filter_map(text => text.cut('>').1) == [
+    "1. Swap Tue 2 Mar (scene 2) and Tue 9 Mar (scene 7) to save $1,650.00.",
+    "2. Swap Wed 3 Mar (scene 3) and Thu 4 Mar (scene 4) to save $550.00.",
+    "3. Swap Thu 4 Mar (scene 3) and Tue 9 Mar (scene 2) to save $400.00.",
+  ]
+  expect between(advice, ": scene ", "<") == ["1", "7", "4", "2", "5", "6", "3"]
+  expect between(advice, `<g class="actor"`, "\n</g>").map(total_in) == [270_000, 120_000, 80_000]
+  expect total_in(between(advice, `<g class="totals"`, "</g>")[0]) == 470_000
+  expect top.count("class='swapped'") == 4 and advice.count("class='swapped'") == 4
+}
+
+test "a plan of one swap is drawn the same, however many were asked for" {
+  var source: Text = seven_days
+  for id in 2..=5 {
+    source = source.replace("[\"{id}\"]", "[\"{id}\"], \"locked\": true")
+  }
+
+  expect chart_of(source).contains(">Swap shooting days 6 and 7 to save $350.00<")
+  expect chart_of(source, swaps: 9) == chart_of(source)
 }
 
 test "the chart says so when no swap helps" {

@@ -1,18 +1,22 @@
-// cast-days [FILE] [-o CHART.svg]
+// cast-days [FILE] [-o CHART.svg] [--swaps N]
 import cli
 import io
 import system
 import ./chart
 import ./input
+import ./plan { Plan, SwapCount }
 import ./warnings
 
 // Draws each actor's working, waiting and released days, and what they cost, as an SVG chart.
 data Options {
-  file: cli.File?,  // the production, in JSON; standard input if it's left out
-  out: cli.File?,   // where to save the chart; standard output if it's left out
+  file: cli.File?,       // the production, in JSON; standard input if it's left out
+  out: cli.File?,        // where to save the chart; standard output if it's left out
+  swaps: SwapCount = 1,  // plan up to this many swaps
 }
 
-Options is cli.Cli { file as "FILE", out as "-o --out CHART" }
+Options is cli.Cli {
+  file as "FILE", out as "-o --out CHART", swaps as "--swaps N"
+}
 
 table Trouble | exit_code: u8 {
   invalid     | 1
@@ -55,7 +59,8 @@ fn run(options: Options) {
     Log.line("cast-days: warning: {system.unquoted_line(concern)}")
   }
 
-  image = chart.draw(schedule, concerns)
+  plan = Plan.of(schedule, options.swaps)
+  image = chart.draw(plan, concerns)
   io.save_or_print(options.out?.path(), add => add(image)) catch e { fail unwritten(e) }
 }
 

@@ -2,6 +2,7 @@
 import server/scenarios { CommandResult, check_all_or_nothing, read_file, run_command }
 
 const sample: Str = embed "../test/data/two-actors.json"
+const seven_days: Str = embed "../test/data/seven-days.json"
 
 fn with_tool(scene: fn()) {
   scenarios.run(main, autostart: false, files: [("in", sample), ("old.svg", "old")], scene)
@@ -136,4 +137,16 @@ test "the first far-off entry is named, the rest are counted, and nearer ones pa
 
 test "whatever fails, the saved chart is the old one or the new one" with scenarios {
   with_tool(() => check_all_or_nothing("in -o old.svg"))
+}
+
+test "--swaps takes a whole number from 1 up, and is 1 if it's left out" with scenarios {
+  with_tool(() => {
+    expect run_command("--swaps 2", input: seven_days).stdout
+      .contains(">Make 2 swaps to save $2,200.00<")
+    expect run_command("--swaps 1", input: seven_days) == run_command("", input: seven_days)
+    for count in ["0", "-1", "1.5", "two", ""] {
+      refused = run_command("in --swaps {count}")
+      expect refused.exit_code == 2 and refused.stdout == "" and refused.stderr.contains("--swaps")
+    }
+  })
 }

@@ -14,7 +14,7 @@ pub fn Plan.of(take given: Schedule, most_swaps: SwapCount) -> Plan {
   var steps = List<Suggestion>(), revised = given
   while steps.size < most_swaps {
     best = best_swap(revised) else break
-    revised = best.swap.applied_to(revised)
+    revised.swap_shoots(best.swap.first, best.swap.second)
     steps.push(best)
   }
 
