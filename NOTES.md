@@ -44,3 +44,4 @@ None.
 - `--swaps` takes up to 2^63 − 1.
 - The revised schedule is indented JSON with the given fields, in the given order, and numbers as they were written.
 - The revised schedule is saved first, then the chart, and then the list is printed. The first that fails ends the run with exit 3.
+- The list shows a control character or a direction mark in the currency as U+FFFD.

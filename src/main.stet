@@ -1,9 +1,10 @@
-// cast-days [FILE] [-o CHART.svg] [--swaps N]
+// cast-days [FILE] [-o CHART.svg] [--swaps N] [--list]
 import cli
 import io
 import system
 import ./chart
 import ./input
+import ./listing
 import ./plan { Plan, SwapCount }
 import ./warnings
 
@@ -12,6 +13,7 @@ data Options {
   file: cli.File?,       // the production, in JSON; standard input if it's left out
   out: cli.File?,        // where to save the chart; standard output if it's left out
   swaps: SwapCount = 1,  // plan up to this many swaps
+  list: Bool,            // print the plan as text, and make the chart only if -o is given
 }
 
 Options is cli.Cli {
@@ -28,8 +30,8 @@ data Failure { trouble: Trouble, message: Text }
 
 fn unreadable(cause: io.Error) -> Failure { Failure { trouble: :unreadable, message: "{cause}" } }
 
-fn unwritten(cause: io.Error) -> Failure {
-  Failure { trouble: :unwritten, message: "the chart wasn't written: {cause}" }
+fn unwritten(what: Str, cause: io.Error) -> Failure {
+  Failure { trouble: :unwritten, message: "the {what} wasn't written: {cause}" }
 }
 
 // Standard input is a file too, after `< FILE`.
@@ -41,7 +43,7 @@ fn source_stat(options: Options) -> io.Stat? {
 fn check_output(options: Options) {
   out = options.out else return
   input_stat = source_stat(options) catch e { fail unreadable(e) }
-  output_stat = io.stat(out.path()) catch e { fail unwritten(e) }
+  output_stat = io.stat(out.path()) catch e { fail unwritten("chart", e) }
   if (input_stat, output_stat) is (some(source), some(target)) and source.is_same_file(target) {
     fail Failure { trouble: :unreadable, message: "the chart would overwrite the schedule" }
   }
@@ -60,8 +62,14 @@ fn run(options: Options) {
   }
 
   plan = Plan.of(schedule, options.swaps)
-  image = chart.draw(plan, concerns)
-  io.save_or_print(options.out?.path(), add => add(image)) catch e { fail unwritten(e) }
+  if options.out is not none or not options.list {
+    image = chart.draw(plan, concerns)
+    io.save_or_print(options.out?.path(), add => add(image)) catch e { fail unwritten("chart", e) }
+  }
+
+  if options.list {
+    io.write_stdout(listing.text(plan)) catch e { fail unwritten("list", e) }
+  }
 }
 
 fn main() -> u8 {

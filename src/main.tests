@@ -150,3 +150,124 @@ test "--swaps takes a whole number from 1 up, and is 1 if it's left out" with sc
     }
   })
 }
+
+const two_swaps = """
+  Now: $7,300.00
+  1. Swap 2027-03-02 and 2027-03-09 to save $1,650.00
+  2. Swap 2027-03-03 and 2027-03-04 to save $550.00
+  After: $5,100.00, saving $2,200.00
+
+  """
+
+test "--list prints the plan, and the chart is made only with -o" with scenarios {
+  with_tool(() => {
+    listed = CommandResult { stdout: two_swaps }
+    expect run_command("--swaps 2 --list", input: seven_days) == listed
+    expect run_command("--swaps 2 --list -o new.svg", input: seven_days) == listed
+    expect read_file("new.svg") == run_command("--swaps 2", input: seven_days).stdout
+  })
+}
+
+// Adds fields to the scene with this id.
+fn with_fields(source: Str, id: Str, fields: Str) -> Text {
+  source.replace("\"id\": \"{id}\"", "\"id\": \"{id}\", {fields}")
+}
+
+test "a plan keeps its scenes in order, and an unknown scene is refused" with scenarios {
+  with_tool(() => {
+    source = with_fields(with_fields(seven_days, "6", `"after": ["3"]`), "7", `"after": ["4"]`)
+    expect run_command("--swaps 10 --list", input: source) == CommandResult {
+      stdout: """
+        Now: $7,300.00
+        1. Swap 2027-03-03 and 2027-03-05 to save $800.00
+        2. Swap 2027-03-08 and 2027-03-09 to save $350.00
+        3. Swap 2027-03-05 and 2027-03-08 to save $550.00
+        After: $5,600.00, saving $1,700.00
+
+        """,
+    }
+
+    expect run_command("--list", input: with_fields(seven_days, "7", `"after": ["44"]`))
+      == CommandResult {
+        exit_code: 1,
+        stderr: "cast-days: scene 7 comes after scene 44, which isn't in the scenes\n",
+      }
+  })
+}
+
+test "a plan goes round an actor's and a location's unavailable dates" with scenarios {
+  with_tool(() => {
+    pier = `{"name": "The pier", "unavailable": ["2027-03-02/2027-03-03", "2026-03-05"]}`
+    placed = with_fields(
+      with_fields(seven_days, "2", `"location": "Studio"`),
+      "4",
+      `"location": "the PIER"`,
+    )
+    source = placed
+      .replace(`"name": "Bo"`, `"name": "Bo", "unavailable": ["2027-03-09"]`)
+      .replace(`"days":`, `"locations": [` + pier + `, {"name": "Studio"}], "days":`)
+    expect run_command("--swaps 10 --list", input: source) == CommandResult {
+      stdout: """
+        Now: $7,300.00
+        1. Swap 2027-03-03 and 2027-03-09 to save $1,550.00
+        2. Swap 2027-03-02 and 2027-03-03 to save $300.00
+        After: $5,450.00, saving $1,850.00
+
+        """,
+      stderr: "cast-days: warning: The pier is unavailable on 2026-03-05, which is far from the shoot\n",
+    }
+  })
+}
+
+test "no swap is listed if the only one would move a scene whose order stays broken"
+    with scenarios {
+  with_tool(() => {
+    source = """
+      \{"cast": [\{"name": "Ann", "contract": \{"work_rate": 900, "wait_rate": 450}}],
+      "scenes": [\{"id": "1", "cast": ["Ann"]}, \{"id": "2", "cast": [], "after": ["4"]},
+        \{"id": "3", "cast": ["Ann"]}, \{"id": "4", "cast": []}],
+      "days": [\{"date": "2027-03-01", "scenes": ["1", "4"], "locked": true},
+        \{"date": "2027-03-02", "scenes": ["2"]}, \{"date": "2027-03-03", "scenes": ["3"]},
+        \{"date": "2027-03-04", "scenes": ["4"], "locked": true}]}
+      """
+    expect run_command("--swaps 5 --list", input: source) == CommandResult {
+      stdout: "Now: $2,250.00\nNo swap saves money\n",
+      stderr: "cast-days: warning: scene 2 starts before scene 4 is finished\n",
+    }
+  })
+}
+
+test "other trouble may stay, and an order on one date or on none stops nothing" with scenarios {
+  with_tool(() => {
+    source = """
+      \{"currency": "£", "locations": [\{"name": "The pier", "unavailable": ["2027-03-01"]}],
+      "cast": [\{"name": "Ann", "contract": \{"work_rate": 900, "wait_rate": 450.5}}],
+      "scenes": [\{"id": "1", "cast": ["Ann"], "location": "The pier"},
+        \{"id": "2", "cast": [], "after": ["9"]}, \{"id": "3", "cast": ["Ann"], "after": ["1"]},
+        \{"id": "4", "cast": [], "after": ["3"]}, \{"id": "9", "cast": []}],
+      "days": [\{"date": "2027-03-01", "scenes": ["1"], "locked": true},
+        \{"date": "2027-03-02", "scenes": ["2"]}, \{"date": "2027-03-03", "scenes": ["4", "3"]}]}
+      """
+    expect run_command("--list", input: source) == CommandResult {
+      stdout: """
+        Now: £2,250.50
+        1. Swap 2027-03-02 and 2027-03-03 to save £450.50
+        After: £1,800.00, saving £450.50
+
+        """,
+      stderr: """
+        cast-days: warning: scene 9 isn't on any day, so the costs leave it out
+        cast-days: warning: scene 1 is on 2027-03-01, but The pier is unavailable
+
+        """,
+    }
+  })
+}
+
+test "a currency can't add a line or an escape to the list" with scenarios {
+  with_tool(() => {
+    source = seven_days.replace(`"days":`, `"currency": "\n\u001b", "days":`)
+    expect run_command("--swaps 2 --list", input: source).stdout
+      == two_swaps.replace("$", "\u{fffd}\u{fffd}")
+  })
+}
