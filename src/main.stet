@@ -1,11 +1,13 @@
-// cast-days [FILE] [-o CHART.svg] [--swaps N] [--list]
+// cast-days [FILE] [-o CHART.svg] [--swaps N] [--list] [--revised FILE]
 import cli
+import file_details
 import io
 import system
 import ./chart
 import ./input
 import ./listing
 import ./plan { Plan, SwapCount }
+import ./revision
 import ./warnings
 
 // Draws each actor's working, waiting and released days, and what they cost, as an SVG chart.
@@ -14,10 +16,11 @@ data Options {
   out: cli.File?,        // where to save the chart; standard output if it's left out
   swaps: SwapCount = 1,  // plan up to this many swaps
   list: Bool,            // print the plan as text, and make the chart only if -o is given
+  revised: cli.File?,    // where to save the schedule with the plan made
 }
 
 Options is cli.Cli {
-  file as "FILE", out as "-o --out CHART", swaps as "--swaps N"
+  file as "FILE", out as "-o --out CHART", swaps as "--swaps N", revised as "--revised FILE"
 }
 
 table Trouble | exit_code: u8 {
@@ -40,17 +43,41 @@ fn source_stat(options: Options) -> io.Stat? {
   if Stdin.stat_file() is :ok(stat) { stat } else { none }
 }
 
-fn check_output(options: Options) {
-  out = options.out else return
+fn check_output(options: Options, what: Str, path: Path?) {
+  out = path else return
   input_stat = source_stat(options) catch e { fail unreadable(e) }
-  output_stat = io.stat(out.path()) catch e { fail unwritten("chart", e) }
+  output_stat = io.stat(out) catch e { fail unwritten(what, e) }
   if (input_stat, output_stat) is (some(source), some(target)) and source.is_same_file(target) {
-    fail Failure { trouble: :unreadable, message: "the chart would overwrite the schedule" }
+    fail Failure { trouble: :unreadable, message: "the {what} would overwrite the schedule" }
+  }
+}
+
+// Neither file has to exist yet, and either name may be a link to where the other will be saved.
+fn is_one_file(first: Path, second: Path) -> Bool {
+  if io.stat(first) is not none or io.stat(second) is not none {
+    return io.is_same_file(first, second)
+  }
+
+  one = file_details.resolve_link(first)
+  other = file_details.resolve_link(second)
+  io.is_within(one, other) and io.is_within(other, one)
+}
+
+fn check_outputs(options: Options) {
+  check_output(options, "chart", options.out?.path())
+  check_output(options, "revised schedule", options.revised?.path())
+  (some(out), some(revised)) = (options.out, options.revised) else return
+  is_shared = is_one_file(out.path(), revised.path()) catch e {
+    fail unwritten("revised schedule", e)
+  }
+
+  if is_shared {
+    fail Failure { trouble: :unreadable, message: "the chart would overwrite the revised schedule" }
   }
 }
 
 fn run(options: Options) {
-  check_output(options)
+  check_outputs(options)
   source = io.reader_or_stdin(options.file?.path()).read_all() catch e { fail unreadable(e) }
   schedule = input.read_schedule(source) catch e {
     fail Failure { trouble: :invalid, message: e.message }
@@ -62,6 +89,12 @@ fn run(options: Options) {
   }
 
   plan = Plan.of(schedule, options.swaps)
+  if options.revised is some(file) {
+    io.save_or_print(file.path(), add => add(revision.text(source, plan))) catch e {
+      fail unwritten("revised schedule", e)
+    }
+  }
+
   if options.out is not none or not options.list {
     image = chart.draw(plan, concerns)
     io.save_or_print(options.out?.path(), add => add(image)) catch e { fail unwritten("chart", e) }

@@ -5,7 +5,12 @@ const sample: Str = embed "../test/data/two-actors.json"
 const seven_days: Str = embed "../test/data/seven-days.json"
 
 fn with_tool(scene: fn()) {
-  scenarios.run(main, autostart: false, files: [("in", sample), ("old.svg", "old")], scene)
+  scenarios.run(
+    main,
+    autostart: false,
+    files: [("in", sample), ("seven", seven_days), ("old.svg", "old"), ("old.json", "old")],
+    scene,
+  )
 }
 
 test "the same chart is printed or saved, from a file or standard input" with scenarios {
@@ -270,4 +275,56 @@ test "a currency can't add a line or an escape to the list" with scenarios {
     expect run_command("--swaps 2 --list", input: source).stdout
       == two_swaps.replace("$", "\u{fffd}\u{fffd}")
   })
+}
+
+test "the revised schedule carries on from where the plan stopped" with scenarios {
+  with_tool(() => {
+    expect run_command("seven --swaps 2 --list --revised new.json -o new.svg")
+      == CommandResult { stdout: two_swaps }
+    expect run_command("new.json --swaps 10 --list") == CommandResult {
+      stdout: """
+        Now: $5,100.00
+        1. Swap 2027-03-04 and 2027-03-09 to save $400.00
+        After: $4,700.00, saving $400.00
+
+        """,
+    }
+  })
+}
+
+test "an empty plan is saved too, and the chart is still printed" with scenarios {
+  with_tool(() => {
+    printed = run_command("in")
+    expect printed.stdout.contains(">No swap saves money<")
+    expect run_command("in --revised old.json") == printed and run_command("old.json") == printed
+  })
+}
+
+test "trouble with the revised schedule has its exit code, and writes nothing" with scenarios {
+  with_tool(() => {
+    expect run_command("seven --list --revised ./seven -o old.svg") == CommandResult {
+      exit_code: 2,
+      stderr: "cast-days: the revised schedule would overwrite the schedule\n",
+    }
+
+    for name in ["old.svg", "new.svg"] {
+      expect run_command("seven -o {name} --revised ./{name}") == CommandResult {
+        exit_code: 2,
+        stderr: "cast-days: the chart would overwrite the revised schedule\n",
+      }
+    }
+
+    expect run_command("seven --list -o old.svg --revised nowhere/new.json") == CommandResult {
+      exit_code: 3,
+      stderr: "cast-days: the revised schedule wasn't written: \"nowhere/new.json\": no such file or folder\n",
+    }
+
+    expect run_command("--revised old.json -o old.svg", input: "\{}").exit_code == 1
+    expect read_file("seven") == seven_days and read_file("new.svg") is none
+    expect read_file("old.svg") == "old" and read_file("old.json") == "old"
+  })
+}
+
+test "whatever fails, the revised schedule is the old one or the new one" with scenarios {
+  with_tool(() => check_all_or_nothing("seven --swaps 2 --list --revised old.json"))
 }

@@ -1,9 +1,9 @@
 #!/bin/sh
-# Pairs each way of giving the command a schedule with each kind of place for the chart. Where the
-# chart goes decides how the run ends, and the schedule is never changed.
+# Pairs each way of giving the command a schedule with each kind of place for the chart or the revised
+# schedule. Where that goes decides how the run ends, and the schedule is never changed.
 set -eu
 original=$(dirname "$0")/data/two-actors.json
-"$PROGRAM" "$original" > wanted.svg 2> /dev/null
+"$PROGRAM" "$original" --revised wanted--revised > wanted-o 2> /dev/null
 
 reset() {
   rm -rf files
@@ -13,6 +13,9 @@ reset() {
   ln files/plan.json files/hard
   ln -s plan.json files/soft
   ln -s loop files/loop
+  ln files/copy.json files/twin
+  ln -s new files/ahead
+  ln -s . files/here
 }
 
 # Its arguments are the exit code that's due, and the places to try.
@@ -23,21 +26,38 @@ try() {
     for input in plan.json soft hard '< plan.json' '< soft' '< hard' '/dev/stdin < plan.json'; do
       reset
       code=0
-      (cd files && eval '"$PROGRAM" -o "$out"' "$input") 2> err || code=$?
+      (cd files && eval '"$PROGRAM" "$option" "$out"' "$input") > printed 2> err || code=$?
       cmp -s files/plan.json "$original" || complain "changed the schedule"
       [ "$code" = "$wanted" ] || complain "exited with $code, and not $wanted"
-      [ "$code" != 0 ] || cmp -s "files/$out" wanted.svg || complain "didn't save the chart"
+      [ "$code" != 0 ] || cmp -s "files/$out" "wanted$option" || complain "didn't save it"
     done
   done
 }
 
 failed=0
 complain() {
-  echo "-o $out $input: $1" >&2
+  echo "$option $out $input: $1" >&2
   failed=1
 }
 
-try 0 new.svg copy.json
-try 2 plan.json ../files/plan.json "$PWD/files/plan.json" soft hard
-try 3 . nowhere/new.svg plan.json/new.svg loop loop/new.svg "$(printf %0300d 0)"
+for option in -o --revised; do
+  try 0 new.svg copy.json
+  try 2 plan.json ../files/plan.json "$PWD/files/plan.json" soft hard
+  try 3 . nowhere/new.svg plan.json/new.svg loop loop/new.svg "$(printf %0300d 0)"
+done
+
+# Two names for one file are refused, either way round, whether or not it exists yet.
+refuse() {
+  reset
+  code=0
+  (cd files && "$PROGRAM" plan.json -o "$1" --revised "$2") 2> err || code=$?
+  [ "$code" = 2 ] && [ ! -e files/new ] && cmp -s files/copy.json "$original" && return
+  echo "-o $1 --revised $2: exited with $code, and had to refuse with 2 before writing" >&2
+  failed=1
+}
+
+for pair in "new new" "new ../files/new" "new here/new" "new ahead" "copy.json twin"; do
+  refuse "${pair% *}" "${pair#* }"
+  refuse "${pair#* }" "${pair% *}"
+done
 exit $failed

@@ -26,3 +26,8 @@ code=0
 "$PROGRAM" schedule.json -o loop 2> err || code=$?
 [ "$code" = 3 ]
 grep -qF "the chart wasn't written" err
+
+# Either output may be a pipe while the other is a new file.
+"$PROGRAM" schedule.json -o new.svg --revised /dev/fd/3 3>&1 2> err | cat > piped.json
+"$PROGRAM" piped.json -o /dev/fd/3 --revised new.json 3>&1 2> err | cmp - new.svg
+cmp piped.json new.json
