@@ -24,3 +24,9 @@ test "an empty plan leaves the schedule as it was" {
   plan = Plan.of(schedule_of([actor(local)], "a a ."), 5)
   expect plan.steps.is_empty() and plan.revised == plan.given and plan.changed_days().is_empty()
 }
+
+test "a day that's swapped twice and gets the same scenes back hasn't changed" {
+  plan = Plan.of(schedule_of([actor(local), actor(local)], "ab a a b b a"), 9)
+  expect plan.steps.map(step => (step.swap.first, step.swap.second)) == [(0, 2), (3, 5), (2, 3)]
+  expect plan.changed_days() == [0, 3, 5]
+}

@@ -7,7 +7,7 @@ import re
 import subprocess
 import xml.etree.ElementTree as ElementTree
 
-from model import Production
+from model import Production, date
 
 SVG = "{http://www.w3.org/2000/svg}"
 LABELS = {
@@ -80,10 +80,10 @@ class Chart:
         ]
         expect([(int(each.get("x")), each.text) for each in children(part, "month")], wanted, "the months")
 
-    def shoots(self, part):
+    def shoots(self, part, shoots):
         headings = children(part, "shoots")[0].findall(SVG + "g")
-        expect(len(headings), len(self.production.shoots), "the shooting days")
-        for number, (heading, (day, shoot)) in enumerate(zip(headings, self.production.shoots.items()), 1):
+        expect(len(headings), len(shoots), "the shooting days")
+        for number, (heading, (day, shoot)) in enumerate(zip(headings, shoots.items()), 1):
             expect(heading[0].text, f"Day {number}: {scene_list(shoot.scenes)}", day)
             expect(bool(children(heading, "padlock")), shoot.is_locked, f"the lock on {day}")
             assert 0 < int(children(heading, "number")[0].get("x")) - self.left_of[day] < self.width
@@ -152,7 +152,7 @@ class Chart:
         shoots = self.production.shoots
         self.months(part)
         self.calendar(part)
-        self.shoots(part)
+        self.shoots(part, shoots)
         costs = self.rows(part, shoots, is_swapped=False)
         summary = (
             f"Over {counted(len(shoots), 'shooting day')} the cast costs {self.money(costs.total())},"
@@ -187,21 +187,82 @@ class Chart:
         self.rows(part, after, is_swapped=True)
         return first, second
 
+    def run_of_swaps(self, part, swaps, stages, savings):
+        expect(part[0].text, f"Make {len(swaps)} swaps to save {self.money(sum(savings))}", "the heading")
+        lines = []
+        for number, (swap, stage, saving) in enumerate(zip(swaps, stages, savings), 1):
+            days = [f"{short_date(day)} ({scene_list(stage.shoots[day].scenes)})" for day in swap]
+            lines.append(f"{number}. Swap {' and '.join(days)} to save {self.money(saving)}.")
+        expect(texts(part, "summary"), lines, "the swaps")
+        self.calendar(part)
+        self.shoots(part, stages[-1].shoots)
+        self.rows(part, stages[-1].shoots, is_swapped=True)
 
-def audit(source, path):
-    """Saves the production at `path` and audits its chart. Returns the dates that it would swap."""
+    def plan_list(self, swaps, totals, savings):
+        lines = [f"Now: {self.money(totals[0])}"]
+        for number, ((first, second), saving) in enumerate(zip(swaps, savings), 1):
+            lines.append(f"{number}. Swap {first} and {second} to save {self.money(saving)}")
+        after = f"After: {self.money(totals[-1])}, saving {self.money(totals[0] - totals[-1])}"
+        return "\n".join(lines + [after if swaps else "No swap saves money", ""])
+
+
+def run_on(source, path, *options):
+    """Saves the production at `path` and checks the command's warnings. Returns what it prints."""
     with open(path, "w") as file:
         json.dump(source, file)
-    run = subprocess.run([os.environ["PROGRAM"], path], capture_output=True, encoding="utf-8")
+    run = subprocess.run([os.environ["PROGRAM"], path, *options], capture_output=True, encoding="utf-8")
     assert run.returncode == 0, run.stderr[-1000:]
-    production = Production(source)
-    warnings = [f"cast-days: warning: {warning}" for warning in production.warnings()]
+    warnings = [f"cast-days: warning: {warning}" for warning in Production(source).warnings()]
     expect(run.stderr.splitlines(), warnings, "standard error")
+    return run.stdout
 
-    image = list(ElementTree.fromstring(run.stdout))
+
+def audit_top(production, image):
+    """Checks the given schedule. Returns the chart, and the part of it that's below."""
     split = image.index(children(image, "subheading")[0])
     chart = Chart(production, image)
     chart.given_schedule(image[:split])
-    swap = chart.advice(image[split:])
+    return chart, image[split:]
+
+
+def audit(source, path):
+    """Audits the chart that's made with no options. Returns the dates that it would swap."""
+    image = list(ElementTree.fromstring(run_on(source, path)))
+    chart, advice = audit_top(Production(source), image)
+    swap = chart.advice(advice)
     expect(chart.marked(image, "swapped"), [(day, "swapped") for day in swap] * 2, "the tinted days")
     return swap
+
+
+def audit_plan(source, path, most):
+    """Audits the list, the chart and the revised schedule of a plan. Returns its swaps."""
+    listed = run_on(source, path, "--swaps", str(most), "--list", "-o", "plan.svg", "--revised", "revised.json")
+    swaps = [tuple(map(date, pair)) for pair in re.findall(r"Swap (\S+) and (\S+)", listed)]
+    stages = [Production(source)]
+    for swap in swaps:
+        assert stages[-1].allows(*swap), swap
+        stages.append(stages[-1].with_swap(*swap))
+    given, revised = stages[0].shoots, stages[-1].shoots
+
+    # The office can stop after any swap.
+    for stage in stages:
+        assert all(stage.shoots[day] is shoot for day, shoot in given.items() if shoot.is_locked)
+        assert stage.troubles() <= stages[0].troubles()
+
+    totals = [stage.pay(stage.shoots) for stage in stages]
+    savings = [before - after for before, after in zip(totals, totals[1:])]
+    image = list(ElementTree.parse("plan.svg").getroot())
+    chart, advice = audit_top(stages[0], image)
+    expect(listed, chart.plan_list(swaps, totals, savings), "the list")
+    if len(swaps) > 1:
+        chart.run_of_swaps(advice, swaps, stages, savings)
+    else:
+        expect(chart.advice(advice), swaps[0] if swaps else (), "the swap")
+    changed = [(day, "swapped") for day in given if given[day].scenes != revised[day].scenes]
+    expect(chart.marked(image, "swapped"), changed * 2, "the tinted days")
+
+    # Comparing the two as text compares the order of their fields too.
+    wanted = source | {"days": [day | {"scenes": revised[date(day["date"])].scenes} for day in source["days"]]}
+    with open("revised.json", encoding="utf-8") as file:
+        expect(json.dumps(json.load(file)), json.dumps(wanted), "the revised schedule")
+    return swaps

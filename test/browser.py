@@ -53,9 +53,14 @@ for currency in ["", "£", "₩", "CHF ", "МКД ", "MWK "]:
     for rate in [0.01, 1246.5, 88_888_888.88]:
         sources[f"{currency}{rate} a day"] = production("a", currency, rate)
 
+# These have a plan of several swaps, with the scenes drawn again below it.
+plans = {"the example's plan": sources["the example"]}
+plans["a plan in Ж"] = json.loads((TOP / "test/data/seven-days.json").read_text().replace('"2"', '"' + "Ж" * 60 + '"'))
+sources |= plans
+
 charts = [
     f'<div id="{html.escape(name)}">'
-    + subprocess.run(os.environ["PROGRAM"], input=json.dumps(source), capture_output=True, encoding="utf-8", check=True).stdout
+    + subprocess.run([os.environ["PROGRAM"]] + ["--swaps", "9"] * (name in plans), input=json.dumps(source), capture_output=True, encoding="utf-8", check=True).stdout
     + "</div>"
     for name, source in sources.items()
 ]

@@ -1,5 +1,5 @@
 #!/usr/bin/env python3
-"""Times productions in which many swaps would save money, but absences rule them all out."""
+"""Times productions in which many swaps would save money, but absences or orders rule them all out."""
 import datetime
 import itertools
 import json
@@ -38,8 +38,24 @@ def check(what, regulars, is_called):
         "scenes": [{"id": str(day), "cast": cast} for day, cast in enumerate(casts)],
         "days": [{"date": date(2 * day), "scenes": [str(day)]} for day in range(DAYS)],
     }
+    compare(what, source)
 
-    # With every day locked there's as much to price and to draw, but no absence to look at.
+
+def in_story_order(days, per_day):
+    """Each scene comes after the 20 before it, so no day can move."""
+    ids = [str(n) for n in range(days * per_day)]
+    return {
+        "cast": [actor(f"Guest {n}", [], 50) for n in range(days // 2)],
+        "scenes": [
+            {"id": id, "cast": [f"Guest {n // per_day % (days // 2)}"], "after": ids[max(n - 20, 0) : n]}
+            for n, id in enumerate(ids)
+        ],
+        "days": [{"date": date(day), "scenes": ids[day * per_day : (day + 1) * per_day]} for day in range(days)],
+    }
+
+
+def compare(what, source):
+    """With every day locked there's as much to price and to draw, but no absence or order to look at."""
     locked = seconds(source | {"days": [day | {"locked": True} for day in source["days"]]})
     unlocked = seconds(source)
     if unlocked > 10 * locked + 1:
@@ -59,4 +75,5 @@ ABSENCES = {
 slow = []
 for (calls, is_called), (absences, dates) in itertools.product(CALLS.items(), ABSENCES.items()):
     check(f"regulars {calls}, with {absences}", [actor(f"Regular {n}", dates) for n in range(CAST)], is_called)
+compare("scenes in story order", in_story_order(500, 8))
 assert not slow, "\n".join(slow)

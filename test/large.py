@@ -5,7 +5,7 @@ import random
 import sys
 
 sys.dont_write_bytecode = True
-from audit import audit
+from audit import audit, audit_plan
 
 START = datetime.date(2027, 1, 4)
 
@@ -34,9 +34,22 @@ def make_production(shooting_days, cast_size, per_week=5):
     return {"cast": cast, "scenes": scenes, "days": days}
 
 
+def with_orders_and_locations(source):
+    """Every scene has a location, and one in four comes after a scene from long before it."""
+    rng = random.Random(2)
+    dates = [day["date"] for day in source["days"]]
+    source["locations"] = [{"name": f"Set {n}", "unavailable": rng.sample(dates, len(dates) // 20)} for n in range(40)]
+    for n, scene in enumerate(source["scenes"]):
+        scene["location"] = rng.choice(source["locations"])["name"]
+        if n % 4 == 3:
+            scene["after"] = [str(rng.randrange(n // 2))]
+    return source
+
+
 # By default this is two years of a daily serial.
 sizes = [int(argument) for argument in sys.argv[1:]] or [520, 300]
 assert audit(make_production(*sizes), "large.json"), "no swap was suggested"
+assert len(audit_plan(with_orders_and_locations(make_production(*sizes)), "planned.json", 4)) == 4
 
 # With two days of travel at each end, this is the longest calendar, with shooting on all that it can.
 assert audit(make_production(1826, 100, per_week=7), "longest.json"), "no swap was suggested"

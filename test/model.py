@@ -1,5 +1,6 @@
 """A slow, plain reading of README.md and NOTES.md, in dates and names. The audit judges by it."""
 import collections
+import copy
 import datetime
 import itertools
 from decimal import Decimal
@@ -162,6 +163,21 @@ class Production:
             if cost < least and self.allows(*pair):
                 best, least = pair, cost
         return best
+
+    def with_swap(self, first, second):
+        after = copy.copy(self)
+        after.shoots = self.swapped(first, second)
+        return after
+
+    def plan(self, most):
+        swap = self.best_swap() if most else ()
+        return [swap, *self.with_swap(*swap).plan(most - 1)] if swap else []
+
+    def troubles(self):
+        """What a plan may never add to, whatever the rule for one swap is."""
+        actors = {(actor.name, day) for actor in self.actors for day in actor.clashes(actor.statuses(self.shoots))}
+        locations = {(self.location_of[scene].name, day) for scene, day in self.shut_out(self.shoots)}
+        return actors | locations | set(self.broken_orders(self.shoots))
 
     def distance(self, first, last):
         """The days that an unavailable entry ends before the calendar, or begins after it."""

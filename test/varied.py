@@ -2,6 +2,7 @@
 """Audits the charts of many different productions, and checks each swap by trying all the others."""
 import collections
 import datetime
+import itertools
 import json
 import pathlib
 import random
@@ -9,7 +10,7 @@ import re
 import sys
 
 sys.dont_write_bytecode = True
-from audit import audit
+from audit import audit, audit_plan
 from model import DAY, Production
 
 TOP = pathlib.Path(__file__).resolve().parent.parent
@@ -149,15 +150,19 @@ def situations(production, swap):
 
 
 seen = collections.Counter()
-for name, source in productions():
+for (name, source), most in zip(productions(), itertools.cycle([2, 3, 99])):
     try:
         swap = audit(source, "production.json")
         production = Production(source)
         assert swap == production.best_swap(), f"it swaps {swap}, and should swap {production.best_swap()}"
+        swaps = audit_plan(source, "production.json", most)
+        assert swaps == production.plan(most), f"it plans {swaps}, and should plan {production.plan(most)}"
     except Exception:
         print(f"in {name} production: {json.dumps(source)}", file=sys.stderr)
         raise
     seen.update(situations(production, swap))
+    if len(swaps) > 1:
+        seen["a plan that's cut short" if len(swaps) == most else "a plan that runs out"] += 1
 
-# The productions really do reach each of the five statuses, and the 20 other cases above.
-assert len(seen) == 25 and min(seen.values()) >= 10, seen
+# The productions really do reach each of the five statuses, and the 22 other cases above.
+assert len(seen) == 27 and min(seen.values()) >= 10, seen
