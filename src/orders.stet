@@ -1,6 +1,6 @@
 // Which scenes have to be finished before which, indexed so that a swap can be judged without going
 // through the calendar or the other days' scenes.
-import ./schedule { Scene, Schedule, Shoot, is_on }
+import ./schedule { Scene, Schedule, Shoot, is_on, lists_day }
 import ./swap { Swap, swapped }
 
 // One scene names the other in its `after`.
@@ -25,39 +25,99 @@ pub spec fn is_in_order(scenes: Map<Text, Scene>, days: [Shoot?], day: Int) -> B
   }
 }
 
-data Order { later: Text, earlier: Text }
-
-pub type Orders {
-  by_scene: Map<Text, List<Order>>,  // each is under both of its scenes
-  scene_days: Map<Text, List<Size>>,
+// There's such an order, and this scene is on one side of it.
+spec fn binds(scenes: Map<Text, Scene>, id: Text, later: Text, earlier: Text) -> Bool {
+  comes_after(scenes, later, earlier) and (id == later or id == earlier)
 }
 
+data Order { later: Text, earlier: Text }
+
+spec fn lists_order(
+  by_scene: Map<Text, List<Order>>,
+  id: Text,
+  later: Text,
+  earlier: Text,
+) -> Bool {
+  by_scene.get(id) is some(orders)
+    and any order in orders { order.later == later and order.earlier == earlier }
+}
+
+pub type Orders {
+  by_scene: Map<Text, List<Order>>,
+  scene_days: Map<Text, List<Size>>,
+  pub readonly schedule: ProofOnly<Schedule>,
+}
+  // Each order is under both of its scenes.
+  claim every id: Text, later: Text, earlier: Text {
+    lists_order(@by_scene, id, later, earlier) == binds(@schedule.scenes, id, later, earlier)
+  }
+
+  claim every id: Text, day: Int {
+    lists_day(@scene_days, id, day) == is_on(@schedule.days, id, day)
+  }
+
 pub fn Orders.of(schedule: Schedule) -> Orders {
+  claim identical(result.schedule, schedule)
+
   var by_scene = Map<Text, List<Order>>()
   for later, scene in schedule.scenes {
-    for earlier in scene.after {
+    invariant every id: Text, one: Text, other: Text {
+      lists_order(by_scene, id, one, other)
+        == (not _rest.has(one) and binds(schedule.scenes, id, one, other))
+    }
+
+    spec before = by_scene
+    for at, earlier in scene.after {
+      invariant every id: Text, one: Text, other: Text {
+        lists_order(by_scene, id, one, other)
+          == (lists_order(before, id, one, other)
+            or (one == later and scene.after[..at].has(other) and (id == one or id == other)))
+      }
+
       by_scene.get_or_insert(later, []).push(Order { later, earlier })
       by_scene.get_or_insert(earlier, []).push(Order { later, earlier })
     }
   }
 
-  Orders { by_scene, scene_days: schedule.scene_days() }
+  Orders { by_scene, scene_days: schedule.scene_days(), schedule: proof_only(schedule) }
 }
 
 // Once the swap is made, this scene is on neither side of a broken order.
 pub fn Orders.hold_for(self, id: Text, swap: Swap) -> Bool {
+  proved require swap.second < @schedule.days.size
+  claim result == every later: Text, earlier: Text {
+    if binds(@schedule.scenes, id, later, earlier) {
+      not starts_too_soon(swapped(@schedule.days, swap.first, swap.second), later, earlier)
+    }
+  }
+
   orders = @by_scene.get(id) else return true
   not orders.any(order => @is_broken(order.later, order.earlier, swap))
 }
 
+spec fn days_after(days: [Shoot?], swap: Swap?) -> [Shoot?] {
+  require (swap?.second else -1) < days.size
+
+  if swap is some(made) { swapped(days, made.first, made.second) } else { days }
+}
+
 // Judges the days as they'd be after `swap`, if there's one.
 pub fn Orders.is_broken(self, later: Text, earlier: Text, swap: Swap? = none) -> Bool {
+  proved require (swap?.second else -1) < @schedule.days.size
+  claim result == starts_too_soon(days_after(@schedule.days, swap), later, earlier)
+
   @days_of(later, swap).min() is some(start)
     and @days_of(earlier, swap).max() is some(end)
     and start < end
 }
 
 fn Orders.days_of(self, id: Text, swap: Swap?) -> List<Size> {
+  proved require (swap?.second else -1) < @schedule.days.size
+  claim every day in result { is_on(days_after(@schedule.days, swap), id, day) }
+  claim every day in 0..@schedule.days.size {
+    if is_on(days_after(@schedule.days, swap), id, day) { result.has(day) }
+  }
+
   days = @scene_days.get(id) else return []
   days.map(day => swap?.destination(day) else day)
 }

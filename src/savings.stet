@@ -34,7 +34,7 @@ pub type Savings {
   claim describes_days(@casts, @shoots_before, @schedule.days, @schedule.days.size)
 
 pub fn Savings.of(schedule: Schedule) -> Savings {
-  claim result.schedule == schedule
+  claim identical(result.schedule, schedule)
 
   var casts = List<List<Size>>(), shoots_before = List<Int>(), shoots = 0
   for day, planned in schedule.days {

@@ -121,12 +121,31 @@ pub spec fn is_on(days: [Shoot?], id: Text, day: Int) -> Bool {
   days.get(day) is some(some(shoot)) and shoot.scenes.has(id)
 }
 
+pub spec fn lists_day(scene_days: Map<Text, List<Size>>, id: Text, day: Int) -> Bool {
+  scene_days.get(id) is some(days) and any each in days { each == day }
+}
+
 // Returns the days that each scheduled scene is on, in order and once each.
 pub fn Schedule.scene_days(self) -> Map<Text, List<Size>> {
+  claim every id: Text, day: Int { lists_day(result, id, day) == is_on(@days, id, day) }
+
   var scene_days = Map<Text, List<Size>>()
   for day, planned in @days {
+    invariant every scene: Text, done: Int {
+      lists_day(scene_days, scene, done) == (done < day and is_on(@days, scene, done))
+    }
+
     shoot = planned else continue
-    for id in shoot.scenes {
+    for at, id in shoot.scenes {
+      invariant every scene: Text, done: Int {
+        lists_day(scene_days, scene, done)
+          == if done == day {
+            shoot.scenes[..at].has(scene)
+          } else {
+            done < day and is_on(@days, scene, done)
+          }
+      }
+
       edit days = scene_days.get_or_insert(id, [])
       if days.last() != day { days.push(day) }
     }

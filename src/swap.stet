@@ -3,8 +3,8 @@ part proofs/swap
 
 import ./contract { Contract, Status }
 import ./engagement { Engagement, are_engagements_of, is_absent_on }
-import ./orders { Orders, is_in_order }
-import ./schedule { Schedule, calls_in }
+import ./orders { Orders, comes_after, is_in_order, starts_too_soon }
+import ./schedule { Schedule, Shoot, calls_in, is_on }
 import ./status { Call, call_before, status_due }
 import ./trips { adds_clash, is_new_travel }
 
@@ -43,10 +43,49 @@ pub spec fn is_shut_out(schedule: Schedule, id: Text, day: Int) -> Bool {
 }
 
 // Every locked day and every day off stays as it was.
-pub spec fn keeps_fixed_days(before: Schedule, after: Schedule) -> Bool {
+pub spec fn keeps_fixed_days(before: Schedule, days: [Shoot?]) -> Bool {
+  require days.size == before.days.size
+
   every day in 0..before.days.size {
     if not (before.days[day] is some(shoot) and not shoot.is_locked) {
-      after.days[day] == before.days[day]
+      days[day] == before.days[day]
+    }
+  }
+}
+
+// What the office relies on if it shoots `days` in place of the given ones. No locked day has
+// moved, no order that held is broken, and no location or actor is newly needed on an unavailable
+// date.
+pub spec fn does_no_harm(given: Schedule, days: [Shoot?]) -> Bool {
+  days.size == given.days.size
+    and keeps_fixed_days(given, days)
+    and breaks_no_order(given, days)
+    and spares_locations(given, days)
+    and spares_actors(given, days)
+}
+
+spec fn breaks_no_order(given: Schedule, days: [Shoot?]) -> Bool {
+  every later: Text, earlier: Text {
+    if comes_after(given.scenes, later, earlier) and starts_too_soon(days, later, earlier) {
+      starts_too_soon(given.days, later, earlier)
+    }
+  }
+}
+
+spec fn spares_locations(given: Schedule, days: [Shoot?]) -> Bool {
+  every id: Text, day: Int {
+    if is_on(days, id, day) and is_shut_out(given, id, day) { is_on(given.days, id, day) }
+  }
+}
+
+spec fn spares_actors(given: Schedule, days: [Shoot?]) -> Bool {
+  require days.size == given.days.size
+
+  every actor in 0..given.actors.size, day in 0..days.size {
+    contract = given.actors[actor].contract
+    status = status_due(contract, calls_in(days, actor), day)
+    if is_absent(given, actor, day) and status is :work | :travel {
+      status == status_due(contract, calls_in(given.days, actor), day)
     }
   }
 }
@@ -87,13 +126,13 @@ pub fn Swap.is_allowed(
   engagements: [Engagement],
   orders: Orders,
 ) -> Bool {
-  proved require are_engagements_of(schedule, engagements)
+  proved require are_engagements_of(schedule, engagements), identical(orders.schedule, schedule)
   require @second < schedule.days.size
 
   // A swap is never refused without a reason.
   claim result == may_swap(schedule, @first, @second)
 
-  claim if result { keeps_fixed_days(schedule, @applied_to(schedule)) }
+  claim if result { keeps_fixed_days(schedule, @applied_to(schedule).days) }
 
   // Everyone in the scenes that move can get to the set, work, and get home.
   claim if result {
@@ -125,6 +164,12 @@ pub fn Swap.is_allowed(
 
 // Once the swap is made, no scene that it moves from `source` is on either side of a broken order.
 fn Swap.keeps_order(self, schedule: Schedule, orders: Orders, source: Size) -> Bool {
+  proved require identical(orders.schedule, schedule),
+    @second < schedule.days.size,
+    source == @first or source == @second
+  claim result
+    == is_in_order(schedule.scenes, swapped(schedule.days, @first, @second), @destination(source))
+
   shoot = schedule.days[source] else return true
   shoot.scenes.all(id => orders.hold_for(id, self))
 }

@@ -86,3 +86,15 @@ proof fn allowed_swap_spares_absences(schedule: Schedule, first: Int, second: In
     absence_is_spared(schedule, first, second, actor, day)
   }
 }
+
+// An order with a scene on either day is known to hold, and any other has the dates that it had.
+pub proof fn allowed_swap_does_no_harm(schedule: Schedule, first: Int, second: Int) {
+  require may_swap(schedule, first, second)
+  claim does_no_harm(schedule, swapped(schedule.days, first, second))
+
+  days = swapped(schedule.days, first, second)
+  allowed_swap_spares_absences(schedule, first, second)
+  prove breaks_no_order(schedule, days)
+  prove spares_locations(schedule, days)
+  prove spares_actors(schedule, days)
+}
