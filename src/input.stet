@@ -80,11 +80,30 @@ spec fn has_terms(contract: Contract, terms: Terms) -> Bool {
 spec fn is_read_from(person: Actor, member: CastEntry, first_date: time.Date) -> Bool {
   person.name == member.name
     and has_terms(person.contract, member.contract)
-    and person.absences.size == member.unavailable.size
-    and every at, dates in member.unavailable {
-      person.absences[at].first == time.days_between(first_date, dates.first)
-        and person.absences[at].last == time.days_between(first_date, dates.last)
+    and has_dates(person.absences, member.unavailable, first_date)
+}
+
+spec fn has_dates(absences: [Absence], unavailable: [Dates], first_date: time.Date) -> Bool {
+  absences.size == unavailable.size and every at, dates in unavailable {
+    absences[at].first == time.days_between(first_date, dates.first)
+      and absences[at].last == time.days_between(first_date, dates.last)
+  }
+}
+
+// Each scene has the orders that are written under it, and the location that it names, if any.
+spec fn has_scenes(
+  scenes: Map<Text, Scene>,
+  entries: [SceneEntry],
+  places: [LocationEntry],
+) -> Bool {
+  every entry in entries {
+    scenes.get(entry.id) is some(scene) and scene.after == entry.after and match entry.location {
+      some(name) => scene.location is some(at)
+        and places.get(at) is some(place)
+        and unicode.name_key(place.name) == unicode.name_key(name)
+      none => scene.location is none
     }
+  }
 }
 
 // The shoot has the entry's scenes and lock. Its cast is everyone in those scenes, and nobody else.
@@ -117,6 +136,17 @@ fn schedule_for(production: Production) -> Schedule {
     result.actors.size == production.cast.size and every actor, member in production.cast {
       is_read_from(result.actors[actor], member, result.first_date)
     }
+  }
+
+  claim if succeeds {
+    result.locations.size == production.locations.size and every at, place in production.locations {
+      result.locations[at].name == place.name
+        and has_dates(result.locations[at].absences, place.unavailable, result.first_date)
+    }
+  }
+
+  claim if succeeds {
+    has_scenes(result.scenes, production.scenes, production.locations)
   }
 
   claim if succeeds {
@@ -218,12 +248,16 @@ fn scenes_of(production: Production) -> Map<Text, Scene> {
     }
   }
 
+  claim if succeeds { has_scenes(result, production.scenes, production.locations) }
+
   actors = positions_of(production.cast.map(entry => entry.name), "the cast")
   locations = positions_of(production.locations.map(entry => entry.name), "the locations")
   ids = Set.of(production.scenes.map<Text>(entry => entry.id))
 
   var scenes = Map<Text, Scene>()
-  for entry in production.scenes {
+  for at, entry in production.scenes {
+    invariant has_scenes(scenes, production.scenes[..at], production.locations)
+
     if scenes.has(entry.id) { fail Invalid { message: "scene {entry.id} is listed twice" } }
     cast = entry.cast.map(name => {
       actors.get(unicode.name_key(name))
@@ -240,12 +274,16 @@ fn scenes_of(production: Production) -> Map<Text, Scene> {
 // Returns each name's position in the list, by the key that names are matched on.
 fn positions_of(names: [Name], list: Str) -> Map<Text, Size> {
   claim if succeeds {
-    every _, position in result { position < names.size }
+    every key, position in result {
+      position < names.size and unicode.name_key(names[position]) == key
+    }
   }
 
   var positions = Map<Text, Size>()
   for position, name in names {
-    invariant every _, known in positions { known < names.size }
+    invariant every seen, at in positions {
+      at < names.size and unicode.name_key(names[at]) == seen
+    }
 
     key = unicode.name_key(name)
     if positions.has(key) { fail Invalid { message: "\"{name}\" is in {list} twice" } }
