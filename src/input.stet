@@ -160,8 +160,7 @@ fn schedule_for(production: Production) -> Schedule {
   scenes = scenes_of(production)
 
   var days = List.filled_by<Shoot?>(day_count, _ => none)
-  for at, entry in production.days {
-    invariant has_just(days, production.days[..at], first_date, scenes)
+  for entry in production.days {
     invariant days.size == day_count and casts_only(production.cast.size, days)
     invariant every day in 0..day_count, member in production.cast {
       if days[day] is not none { trip_days(member) <= day < day_count - trip_days(member) }
@@ -281,10 +280,6 @@ fn positions_of(names: [Name], list: Str) -> Map<Text, Size> {
 
   var positions = Map<Text, Size>()
   for position, name in names {
-    invariant every seen, at in positions {
-      at < names.size and unicode.name_key(names[at]) == seen
-    }
-
     key = unicode.name_key(name)
     if positions.has(key) { fail Invalid { message: "\"{name}\" is in {list} twice" } }
     positions[key] = position

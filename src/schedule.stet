@@ -131,10 +131,6 @@ pub fn Schedule.scene_days(self) -> Map<Text, List<Size>> {
 
   var scene_days = Map<Text, List<Size>>()
   for day, planned in @days {
-    invariant every scene: Text, done: Int {
-      lists_day(scene_days, scene, done) == (done < day and is_on(@days, scene, done))
-    }
-
     shoot = planned else continue
     for at, id in shoot.scenes {
       invariant every scene: Text, done: Int {

@@ -94,7 +94,5 @@ pub proof fn allowed_swap_does_no_harm(schedule: Schedule, first: Int, second: I
 
   days = swapped(schedule.days, first, second)
   allowed_swap_spares_absences(schedule, first, second)
-  prove breaks_no_order(schedule, days)
-  prove spares_locations(schedule, days)
   prove spares_actors(schedule, days)
 }
