@@ -1,12 +1,12 @@
 # Notes
 
 ## Open questions
-None.
+- Should `cheapest_gaps` ever send an actor home through a gap that's shorter than their `release_gap`, or if their contract has none? Its ticket says "whichever costs less" of each gap, and doesn't mention the minimum. SPEC.md and rule 3 forbid such a release, so the actor is held, even where going home would cost less.
 
 ## Rules that must always hold
 1. Each actor has exactly one status on each day, and works on just the days that have one of their scenes.
 2. The totals match the bars to the cent.
-3. Nobody is released unless the gap meets their contract's minimum.
+3. Nobody is released unless the gap meets their contract's minimum, with or without `cheapest_gaps`.
 4. Nobody is expected on set without their contract's days to travel there.
 5. A suggested swap never moves a locked day.
 6. A suggested swap never uses an unavailable actor.
@@ -16,10 +16,12 @@ None.
 10. Once a swap is made, no scene on its two days is at a location that's unavailable that day, or is on either side of a broken order.
 11. The office can stop after any swap of a plan: by then no locked day has moved, no order that held is broken, and no actor or location is newly needed on an unavailable date.
 12. The swaps' savings add up, to the cent, to the difference between the given and revised schedules' totals.
+13. On the same days, no actor costs more with `cheapest_gaps` than without it.
 
 ## Other rules
 - A gap is the calendar days strictly between two working days. Days off count, and so do the days that a released actor would spend traveling.
-- Release is automatic once the gap meets the minimum and leaves a day at home, even if the trip costs more than waiting would.
+- Without `cheapest_gaps`, release is automatic once the gap meets the minimum and leaves a day at home, even if the trip costs more than waiting would.
+- With `cheapest_gaps`, the actor is held through such a gap if that costs less than the trips home and back. A tie sends them home, and unavailable dates don't sway the choice.
 - Waiting is paid on the company's days off only if the contract says so.
 - To use an unavailable actor is to have them work or travel on that date. They may wait through it.
 - A clash in the given schedule is drawn and costed, with a warning. A suggested swap may leave one on work or a trip that it doesn't touch.
