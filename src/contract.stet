@@ -1,4 +1,4 @@
-// What a contract says: what each kind of day pays, and when a gap is long enough for release.
+// What a contract says: what each kind of day pays, and when a gap is spent at home.
 
 pub type Cents = Int where it >= 0
 
@@ -18,6 +18,7 @@ pub data Contract {
   travel_days: Size = 0,     // each way
   release_gap: Int? = none,  // the shortest gap that allows release, or none if no gap does
   pays_days_off: Bool = false,
+  cheapest_gaps: Bool = false,  // whether the office holds the actor where a release costs more
 }
 
 pub fn Contract.rate(self, status: Status) -> Cents {
@@ -33,4 +34,15 @@ pub fn Contract.rate(self, status: Status) -> Cents {
 // would use up isn't a release, whatever the minimum is.
 pub fn Contract.releases(self, gap: Int) -> Bool {
   @release_gap is some(minimum) and gap >= minimum and gap > 2 * @travel_days
+}
+
+// `shoots` counts the gap's shooting days. The trips are priced only once a release is allowed.
+pub fn Contract.sends_home(self, gap: Int, shoots: Int) -> Bool {
+  @releases(gap) and (not @cheapest_gaps or @round_trip_cost() <= @holding_cost(gap, shoots))
+}
+
+pub fn Contract.round_trip_cost(self) -> Int { 2 * @travel_days * @travel_rate }
+
+pub fn Contract.holding_cost(self, gap: Int, shoots: Int) -> Int {
+  @wait_rate * if @pays_days_off { gap } else { shoots }
 }

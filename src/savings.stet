@@ -7,7 +7,7 @@ import ./contract { Contract }
 import ./engagement { Engagement, are_engagements_of, engagements_of }
 import ./pay { pay_between, pay_due }
 import ./schedule { Schedule, Shoot, calls_in, cast_pay, is_cast, pay_of }
-import ./status { Call, allows_release, call_before, call_from, status_due }
+import ./status { Call, allows_release, call_before, call_from, status_due, trip_pay }
 import ./swap { Swap, swapped }
 
 pub spec fn are_shoots(schedule: Schedule, one: Int, other: Int) -> Bool {

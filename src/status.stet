@@ -27,6 +27,31 @@ pub spec fn allows_release(contract: Contract, gap: Int) -> Bool {
   contract.release_gap is some(minimum) and gap >= minimum and gap - 2 * contract.travel_days >= 1
 }
 
+pub spec fn shoots_until(calls: [Call], end: Int) -> Int {
+  require 0 <= end <= calls.size
+
+  calls[..end].count(call => call != :day_off)
+}
+
+// What it would cost to hold the actor on the days between these two.
+pub spec fn holding_pay(contract: Contract, calls: [Call], before: Int, after: Int) -> Int {
+  require 0 <= before < after < calls.size
+
+  shoots = shoots_until(calls, after) - shoots_until(calls, before + 1)
+  contract.wait_rate * if contract.pays_days_off { after - before - 1 } else { shoots }
+}
+
+pub spec fn trip_pay(contract: Contract) -> Int { contract.travel_days * contract.travel_rate }
+
+// The contract allows a release between these two days, and it isn't passed up to save money.
+pub spec fn goes_home(contract: Contract, calls: [Call], before: Int, after: Int) -> Bool {
+  require 0 <= before < after < calls.size
+
+  is_cheaper_to_hold = holding_pay(contract, calls, before, after) < 2 * trip_pay(contract)
+  allows_release(contract, after - before - 1)
+    and not (contract.cheapest_gaps and is_cheaper_to_hold)
+}
+
 // Returns the last working day before `day`, or -1 if there's none.
 pub spec fn call_before(calls: [Call], day: Int) -> Int {
   require 0 <= day <= calls.size
@@ -67,7 +92,7 @@ pub spec fn status_due(contract: Contract, calls: [Call], day: Int) -> Status {
   before = call_before(calls, day)
   after = call_from(calls, day)
   is_in_gap = before >= 0 and after < calls.size
-  if is_in_gap and not allows_release(contract, after - before - 1) {
+  if is_in_gap and not goes_home(contract, calls, before, after) {
     return if calls[day] != :day_off or contract.pays_days_off { :wait } else { :rest }
   }
 
@@ -87,11 +112,12 @@ pub fn daily_statuses(contract: Contract, calls: [Call]) -> List<Status> {
     if result[day] is :wait | :rest | :released { is_between_calls(calls, day) }
   }
 
-  // In a gap that's long enough, the actor goes home. In any other, they're held throughout.
+  // In a gap that's long enough, the actor goes home, unless `cheapest_gaps` finds it cheaper to
+  // hold them. In any other, they're held throughout.
   claim every before in 0..calls.size, after in 0..calls.size {
     if is_gap(calls, before, after) {
       every day in before + 1..after {
-        if allows_release(contract, after - before - 1) {
+        if goes_home(contract, calls, before, after) {
           is_on_the_way = min(day - before, after - day) <= contract.travel_days
           result[day] == if is_on_the_way { :travel } else { :released }
         } else {
@@ -113,10 +139,14 @@ pub fn daily_statuses(contract: Contract, calls: [Call]) -> List<Status> {
   }
 
   var statuses = List<Status>()
-  var previous: Size? = none, next = next_call(calls, 0)
+  var previous: Size? = none, next = next_call(calls, 0), is_held = false
   for day, call in calls {
     invariant (previous else -1) == call_before(calls, day)
     invariant (next else calls.size) == call_from(calls, day) and next != calls.size
+    invariant is_held
+      == (previous is some(before)
+        and next is some(after)
+        and not goes_home(contract, calls, before, after))
     invariant statuses.size == day
     invariant every done in 0..day { statuses[done] == status_due(contract, calls, done) }
 
@@ -124,8 +154,11 @@ pub fn daily_statuses(contract: Contract, calls: [Call]) -> List<Status> {
       statuses.push(:work)
       previous = day
       next = next_call(calls, day + 1)
+      is_held = next is some(after) and is_held_between(contract, calls, day, after)
+    } else if is_held {
+      statuses.push(if call == :day_off and not contract.pays_days_off { :rest } else { :wait })
     } else {
-      statuses.push(idle_status(contract, call, day, previous, next))
+      statuses.push(away_status(contract, day, previous, next))
     }
   }
 
@@ -134,14 +167,16 @@ pub fn daily_statuses(contract: Contract, calls: [Call]) -> List<Status> {
 
 fn next_call(calls: [Call], start: Size) -> Size? { start + try calls[start..].find(:called) }
 
-// Returns the status on a day without work, given the working days on either side of it.
-fn idle_status(contract: Contract, call: Call, day: Size, previous: Size?, next: Size?) -> Status {
-  if previous is some(before)
-      and next is some(after)
-      and not contract.releases(after - before - 1) {
-    return if call == :day_off and not contract.pays_days_off { :rest } else { :wait }
-  }
+fn is_held_between(contract: Contract, calls: [Call], before: Size, after: Size) -> Bool {
+  proved require before < after < calls.size
+  claim result == not goes_home(contract, calls, before, after)
 
+  gap = calls[before + 1..after]
+  not contract.sends_home(gap.size, shoots: gap.count(call => call != :day_off))
+}
+
+// Returns the status on a day away from the set, given the working days on either side of it.
+fn away_status(contract: Contract, day: Size, previous: Size?, next: Size?) -> Status {
   is_leaving = previous is some(before) and day - before <= contract.travel_days
   is_arriving = next is some(after) and after - day <= contract.travel_days
   if is_leaving or is_arriving { return :travel }

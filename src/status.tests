@@ -47,3 +47,27 @@ test "an actor with no scenes is never engaged" {
   expect statuses_for(visitor, "._.") == "   "
   expect statuses_for(visitor, "") == ""
 }
+
+// Going home and back costs as much as three days of waiting.
+const thrifty = Contract { ..local, travel_days: 1, travel_rate: 75, cheapest_gaps: true }
+
+test "with cheapest gaps each gap goes the cheaper way, and a tie goes home" {
+  expect statuses_for(thrifty, "_x.__.x.__..x....x_") == "TWh__hWTrrrTWTrrTWT"
+  expect statuses_for(Contract { ..thrifty, travel_rate: 76 }, "_x...x_") == "TWhhhWT"
+}
+
+test "days off add to the cost of holding only if they're paid" {
+  expect statuses_for(thrifty, "_x____x_") == "TW____WT"
+  expect statuses_for(Contract { ..thrifty, pays_days_off: true }, "_x____x_") == "TWTrrTWT"
+}
+
+test "going home is free with no travel, so it ties with unpaid days off" {
+  expect statuses_for(Contract { ..local, cheapest_gaps: true }, "x___x...x") == "WrrrWrrrW"
+}
+
+test "however cheap going home is, it needs the contract's minimum and a day at home" {
+  free = Contract { ..thrifty, travel_rate: 0 }
+  expect statuses_for(Contract { ..free, release_gap: 5 }, "_x....x.....x_") == "TWhhhhWTrrrTWT"
+  expect statuses_for(Contract { ..free, release_gap: none }, "_x.....x_") == "TWhhhhhWT"
+  expect statuses_for(Contract { ..free, release_gap: 1 }, "_x..x...x_") == "TWhhWTrTWT"
+}

@@ -41,8 +41,6 @@ spec fn gap_pay(contract: Contract, days: [Shoot?], before: Int, after: Int) -> 
   contract.wait_rate * paid_waits(contract, days, before + 1, after)
 }
 
-spec fn trip_pay(contract: Contract) -> Int { contract.travel_days * contract.travel_rate }
-
 // What a call on `day` adds to the cost of the gaps between the other calls.
 spec fn added_gap_pay(contract: Contract, days: [Shoot?], others: [Call], day: Int) -> Int {
   require 0 <= day < others.size
