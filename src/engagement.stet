@@ -1,7 +1,7 @@
 // One actor's working and unavailable days, in order, so that a swap can be judged without going
 // through the calendar.
 import ./schedule { Actor, Schedule, calls_in }
-import ./status { Call, call_before, call_from }
+import ./status { Call, call_before, call_from, goes_home, shoots_until }
 
 pub spec fn is_absent_on(person: Actor, day: Int) -> Bool {
   any absence in person.absences { absence.first <= day and day <= absence.last }
@@ -23,9 +23,12 @@ pub type Engagement {
   pub readonly calls: List<Call>,
   working_days: List<Size>,
   absent_days: List<Size>,
+  shoots_before: List<Int>,  // for each day
 }
   claim lists(@working_days, @calls.map(call => call == :called))
   claim lists(@absent_days, range_list(0, @calls.size).map(day => is_absent_on(@person, day)))
+  claim @shoots_before.size == @calls.size
+    and every day in 0..@calls.size { @shoots_before[day] == shoots_until(@calls, day) }
 
 pub spec fn are_engagements_of(schedule: Schedule, engagements: [Engagement]) -> Bool {
   engagements.size == schedule.actors.size and every actor, engagement in engagements {
@@ -48,7 +51,23 @@ fn Engagement.new(take person: Actor, take calls: List<Call>) -> Engagement {
   days = List.filled_by<Size>(calls.size, day => day)
   working_days = days.filter(day => calls[day] == :called)
   absent_days = days.filter(day => person.is_unavailable(day))
-  Engagement { person, calls, working_days, absent_days }
+
+  var shoots_before = List<Int>(), shoots = 0
+  for call in calls {
+    shoots_before.push(shoots)
+    if call != :day_off { shoots += 1 }
+  }
+
+  Engagement { person, calls, working_days, absent_days, shoots_before }
+}
+
+// Whether the actor would go home between these two days, if they worked on both and none between.
+pub fn Engagement.would_go_home(self, before: Size, after: Size) -> Bool {
+  proved require before < after < @calls.size
+  claim result == goes_home(@person.contract, @calls, before, after)
+
+  shoots = @shoots_before[after] - @shoots_before[before + 1]
+  @person.contract.sends_home(after - before - 1, shoots)
 }
 
 // Returns the working days before and after `day`, leaving out `without`.

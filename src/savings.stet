@@ -108,7 +108,7 @@ fn Savings.gap_cost(self, contract: Contract, previous: Size?, next: Size?) -> I
 
   (some(before), some(after)) = (previous, next) else return 0
   gap = after - before - 1
-  if contract.releases(gap) { return 2 * contract.travel_days * contract.travel_rate }
   shoots = @shoots_before[after] - @shoots_before[before] - 1
-  contract.wait_rate * if contract.pays_days_off { gap } else { shoots }
+  if contract.sends_home(gap, shoots) { return contract.round_trip_cost() }
+  contract.holding_cost(gap, shoots)
 }

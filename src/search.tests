@@ -19,6 +19,14 @@ test "a swap can save by widening a gap until it's a release" {
   expect best_swap(schedule_of([actor(visitor)], "_ a! .! .! .! a . _")) == suggestion(5, 6, 240)
 }
 
+test "with cheapest gaps, a swap is priced on the cheaper way through the gaps before and after" {
+  distant = Contract { ..visitor, travel_rate: 400 }
+  days = "_ a! . _ _ _ . a _"
+  expect best_swap(schedule_of([actor(distant)], days)) == suggestion(2, 7, 800)
+  expect best_swap(schedule_of([actor(Contract { ..distant, cheapest_gaps: true })], days))
+    == suggestion(2, 7, 200)
+}
+
 test "an actor who is in two of a day's scenes saves only once by moving" {
   expect best_swap(schedule_of([actor(local)], "aa . . a")) == suggestion(0, 2, 200)
 }
@@ -41,6 +49,7 @@ data Person {
   trip: Trip,
   minimum: Small?,
   pays_days_off: Bool,
+  cheapest_gaps: Bool,
   absent: [Date; 2],
 }
 
@@ -63,7 +72,12 @@ fn model_letters(person: Person, who: Int, days: [Day]) -> List<Char> {
 
   for n in 1..work.size {
     gap = work[n] - work[n - 1] - 1
-    if person.minimum is some(least) and gap >= least and gap > 2 * person.trip { continue }
+    paid_days =
+      days[work[n - 1] + 1..work[n]].count(day => person.pays_days_off or not day.is_off())
+    stays =
+      person.cheapest_gaps and paid_days * person.wait_rate < 2 * person.trip * person.travel_rate
+    may_leave = person.minimum is some(least) and gap >= least and gap > 2 * person.trip
+    if may_leave and not stays { continue }
     for at in work[n - 1] + 1..work[n] {
       letters[at] = if days[at].is_off() and not person.pays_days_off { ' ' } else { 'H' }
     }
@@ -117,6 +131,7 @@ fn real_schedule(people: [Person], days: [Day]) -> Schedule {
       travel_days: person.trip,
       release_gap: person.minimum,
       pays_days_off: person.pays_days_off,
+      cheapest_gaps: person.cheapest_gaps,
     }
 
     actor(contract, absent: person.absent.map<Int>(day => day))

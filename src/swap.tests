@@ -37,6 +37,14 @@ test "a swap can't start a release whose trip home is on an unavailable date" {
   expect allows(schedule, 4, 5)
 }
 
+test "with cheapest gaps, only a trip that would be made rules a swap out" {
+  // Going home and back costs more than four days of waiting, and the same as five.
+  thrifty = Contract { ..visitor, travel_rate: 250, cheapest_gaps: true }
+  schedule = schedule_of([actor(thrifty, absent: [2])], "_ a . . _ . a . . _")
+  expect allows(schedule, 6, 7)
+  expect not allows(schedule, 6, 8)
+}
+
 test "a clash that's already there doesn't stop other swaps, but its day isn't reused" {
   schedule = schedule_of([actor(local, absent: [0])], "a . a")
   expect allows(schedule, 1, 2) and allows(schedule, 0, 1)

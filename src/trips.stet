@@ -81,13 +81,17 @@ fn clashes_at(engagement: Engagement, work: Size, source: Size, target: Size) ->
   is_absent_after = engagement.is_absent_between(work + 1, work + contract.travel_days)
   if not is_absent_before and not is_absent_after { return false }
 
-  had = trips_of(contract, work, engagement.neighbors(work, without: work))
+  had = trips_of(engagement, work, engagement.neighbors(work, without: work))
   has = if engagement.calls[target] == :called {
     had
   } else if work == source {
     Trips { out: false, home: false }
   } else {
-    trips_of(contract, work, with_target(work, engagement.neighbors(work, without: source), target))
+    trips_of(
+      engagement,
+      work,
+      with_target(work, engagement.neighbors(work, without: source), target),
+    )
   }
 
   is_moved = work == source or work == target
@@ -95,11 +99,11 @@ fn clashes_at(engagement: Engagement, work: Size, source: Size, target: Size) ->
     or (is_absent_after and has.home and (is_moved or not had.home))
 }
 
-fn trips_of(contract: Contract, work: Size, neighbors: (Size?, Size?)) -> Trips {
+fn trips_of(engagement: Engagement, work: Size, neighbors: (Size?, Size?)) -> Trips {
   (previous, next) = neighbors
   Trips {
-    out: if previous is some(before) { contract.releases(work - before - 1) } else { true },
-    home: if next is some(after) { contract.releases(after - work - 1) } else { true },
+    out: if previous is some(before) { engagement.would_go_home(before, work) } else { true },
+    home: if next is some(after) { engagement.would_go_home(work, after) } else { true },
   }
 }
 
