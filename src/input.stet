@@ -16,6 +16,7 @@ type Name = Text where not unicode.trim(it).is_empty(), "can't be blank"
 data Production is Json {
   title: Text = "Cast working days",
   currency: Text = "$",
+  cheapest_gaps: Bool = false,
   cast: List<CastEntry>,
   locations: List<LocationEntry> = [],
   scenes: List<SceneEntry>,
@@ -139,6 +140,10 @@ fn schedule_for(production: Production) -> Schedule {
   }
 
   claim if succeeds {
+    every person in result.actors { person.contract.cheapest_gaps == production.cheapest_gaps }
+  }
+
+  claim if succeeds {
     result.locations.size == production.locations.size and every at, place in production.locations {
       result.locations[at].name == place.name
         and has_dates(result.locations[at].absences, place.unavailable, result.first_date)
@@ -171,7 +176,7 @@ fn schedule_for(production: Production) -> Schedule {
     day = shoot_of(entry, scenes)
   }
 
-  actors = production.cast.map(entry => actor_of(entry, first_date))
+  actors = production.cast.map(entry => actor_of(entry, first_date, production.cheapest_gaps))
   if not can_be_added_up(actors, day_count) {
     fail Invalid { message: "the rates are too large to add up" }
   }
@@ -325,7 +330,7 @@ fn shoot_of(entry: DayEntry, scenes: Map<Text, Scene>) -> Shoot {
   Shoot(entry.scenes, parts, is_locked: entry.locked)
 }
 
-fn actor_of(entry: CastEntry, first_date: time.Date) -> Actor {
+fn actor_of(entry: CastEntry, first_date: time.Date, cheapest_gaps: Bool) -> Actor {
   terms = entry.contract
   contract = Contract {
     work_rate: terms.work_rate.units,
@@ -334,6 +339,7 @@ fn actor_of(entry: CastEntry, first_date: time.Date) -> Actor {
     travel_days: terms.travel?.days else 0,
     release_gap: terms.release_gap,
     pays_days_off: terms.pays_days_off,
+    cheapest_gaps,
   }
 
   absences = absences_of(entry.unavailable, first_date)

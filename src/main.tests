@@ -328,3 +328,122 @@ test "trouble with the revised schedule has its exit code, and writes nothing" w
 test "whatever fails, the revised schedule is the old one or the new one" with scenarios {
   with_tool(() => check_all_or_nothing("seven --swaps 2 --list --revised old.json"))
 }
+
+// Ann works on either side of a four-day Easter break.
+const easter = """
+  \{"cheapest_gaps": true,
+  "cast": [\{"name": "Ann", "contract": \{"work_rate": 900, "wait_rate": 300, "release_gap": 3,
+    "travel": \{"days": 1, "rate": 400}}}],
+  "scenes": [\{"id": "1", "cast": ["Ann"]}, \{"id": "2", "cast": ["Ann"]}],
+  "days": [\{"date": "2027-03-25", "scenes": ["1"]}, \{"date": "2027-03-30", "scenes": ["2"]}]}
+  """
+
+fn no_swap(total: Str, stderr: Str = "") -> CommandResult {
+  CommandResult { stdout: "Now: {total}\nNo swap saves money\n", stderr }
+}
+
+test "cheapest_gaps holds an actor over a break, and is false if it's left out" with scenarios {
+  with_tool(() => {
+    expect run_command("--list", input: easter) == no_swap("$2,600.00")
+    expect run_command("", input: easter).stdout
+      .contains(">Held on a day off, unpaid: 4 days from Fri 26 Mar, $0.00<")
+
+    turned_off = easter.replace("true", "false")
+    expect run_command("--list", input: turned_off) == no_swap("$3,400.00")
+    expect run_command("", input: easter.replace(`"cheapest_gaps": true,`, ""))
+      == run_command("", input: turned_off)
+  })
+}
+
+test "a cheapest_gaps that isn't true or false is refused, as a lock is" with scenarios {
+  with_tool(() => {
+    for value in [`"yes"`, `"true"`, "1", "null"] {
+      lock = run_command("--list", input: easter.replace(`["1"]`, `["1"], "locked": ` + value))
+      expect lock.exit_code == 1
+      expect run_command("--list", input: easter.replace("true", value)) == CommandResult {
+        exit_code: 1,
+        stderr: lock.stderr.replace("days[0].locked", "cheapest_gaps"),
+      }
+    }
+  })
+}
+
+test "each actor takes their own cheaper way over paid days off, to the cent" with scenarios {
+  with_tool(() => {
+    source = """
+      \{"cheapest_gaps": true, "cast": [
+        \{"name": "Ann", "contract": \{"work_rate": 900, "wait_rate": 300, "release_gap": 3,
+          "travel": \{"days": 1, "rate": 400}, "pays_days_off": true}},
+        \{"name": "Bo", "contract": \{"work_rate": 600, "wait_rate": 199.99, "release_gap": 3,
+          "travel": \{"days": 1, "rate": 400}, "pays_days_off": true}}],
+      "scenes": [\{"id": "1", "cast": ["Ann", "Bo"]}, \{"id": "2", "cast": ["Ann", "Bo"]}],
+      "days": [\{"date": "2027-03-25", "scenes": ["1"]}, \{"date": "2027-03-30", "scenes": ["2"]}]}
+      """
+    expect run_command("--list", input: source) == no_swap("$6,199.96")
+  })
+}
+
+// Ann works on some dates in March, which are locked, and the company shoots without her on others.
+fn march(wait_rate: Int, work: [Int], others: [Int], unavailable: Str = "") -> Text {
+  days = work.map(day => march_day(day, `"scenes": ["1"], "locked": true`))
+    + others.map(day => march_day(day, `"scenes": []`))
+  """
+    \{"cheapest_gaps": true, "cast": [\{"name": "Ann", "unavailable": [{unavailable}],
+      "contract": \{"work_rate": 900, "wait_rate": {wait_rate}, "release_gap": 3,
+        "travel": \{"days": 1, "rate": 400}}}],
+    "scenes": [\{"id": "1", "cast": ["Ann"]}], "days": [{days.join(", ")}]}
+    """
+}
+
+fn march_day(day: Int, fields: Str) -> Text {
+  "\{\"date\": \"2027-03-{day.zero_pad(2)}\", {fields}}"
+}
+
+test "each of an actor's gaps is decided by itself" with scenarios {
+  with_tool(() => {
+    source = march(wait_rate: 300, work: [4, 9, 15], others: [5, 8, 10, 11, 12])
+    expect run_command("--list", input: source) == no_swap("$4,900.00")
+  })
+}
+
+test "a tie goes home on an unavailable date, and only a trip that's made is warned of"
+    with scenarios {
+  with_tool(() => {
+    tied = march(wait_rate: 200, work: [1, 8], others: [2, 3, 4, 5], unavailable: `"2027-03-02"`)
+    warning = "cast-days: warning: Ann has to travel on 2027-03-02, but is unavailable\n"
+    expect run_command("--list", input: tied) == no_swap("$3,400.00", stderr: warning)
+    expect run_command("--list", input: tied.replace(": 200,", ": 199.99,")) == no_swap("$3,399.96")
+  })
+}
+
+test "a plan follows the cheaper ways, and the revised schedule keeps the field" with scenarios {
+  with_tool(() => {
+    source = """
+      \{"cheapest_gaps": true, "cast": [
+        \{"name": "Ann", "unavailable": ["2027-03-26"], "contract": \{"work_rate": 900,
+          "wait_rate": 300, "release_gap": 3, "travel": \{"days": 1, "rate": 400}}},
+        \{"name": "Bo", "contract": \{"work_rate": 600, "wait_rate": 150, "release_gap": 3,
+          "travel": \{"days": 1, "rate": 250}}},
+        \{"name": "Cy", "contract": \{"work_rate": 400, "wait_rate": 100, "release_gap": 1}}],
+      "scenes": [\{"id": "1", "cast": ["Ann", "Bo"]}, \{"id": "2", "cast": ["Ann", "Cy"]},
+        \{"id": "3", "cast": ["Ann", "Cy"]}, \{"id": "4", "cast": ["Bo", "Cy"]},
+        \{"id": "5", "cast": ["Cy"]}, \{"id": "6", "cast": ["Ann"]}],
+      "days": [\{"date": "2027-03-22", "scenes": ["1"], "locked": true},
+        \{"date": "2027-03-23", "scenes": ["2"]}, \{"date": "2027-03-24", "scenes": ["3"]},
+        \{"date": "2027-03-25", "scenes": ["4"]}, \{"date": "2027-03-30", "scenes": ["5"]},
+        \{"date": "2027-03-31", "scenes": ["6"]}]}
+      """
+    expect run_command("--swaps 10 --list --revised new.json", input: source) == CommandResult {
+      stdout: """
+        Now: $8,600.00
+        1. Swap 2027-03-23 and 2027-03-25 to save $300.00
+        2. Swap 2027-03-30 and 2027-03-31 to save $300.00
+        After: $8,000.00, saving $600.00
+
+        """,
+    }
+
+    expect run_command("new.json --list") == no_swap("$8,000.00")
+    expect read_file("new.json") is some(saved) and saved.contains(`"cheapest_gaps": true`)
+  })
+}
