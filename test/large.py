@@ -50,6 +50,7 @@ def with_orders_and_locations(source):
 sizes = [int(argument) for argument in sys.argv[1:]] or [520, 300]
 assert audit(make_production(*sizes), "large.json"), "no swap was suggested"
 assert len(audit_plan(with_orders_and_locations(make_production(*sizes)), "planned.json", 4)) == 4
+assert len(audit_plan(make_production(*sizes) | {"cheapest_gaps": True}, "cheapest.json", 2)) == 2
 
 # With two days of travel at each end, this is the longest calendar, with shooting on all that it can.
 assert audit(make_production(1826, 100, per_week=7), "longest.json"), "no swap was suggested"

@@ -32,8 +32,9 @@ class Resource:
 
 
 class Actor(Resource):
-    def __init__(self, entry):
+    def __init__(self, entry, cheapest_gaps):
         super().__init__(entry)
+        self.cheapest_gaps = cheapest_gaps
         terms = entry["contract"]
         travel = terms.get("travel", {"days": 0, "rate": 0})
         self.trip = travel["days"]
@@ -56,17 +57,28 @@ class Actor(Resource):
         trip = ["travel"] * self.trip
         days = trip + ["work"]
         for before, after in zip(work, work[1:]):
-            gap = dates_through(before + DAY, after - DAY)
-            at_home = len(gap) - 2 * self.trip
-            if self.minimum is not None and len(gap) >= self.minimum and at_home >= 1:
-                days += trip + ["released"] * at_home + trip
+            held, home = self.ways_through(before, after, shoots)
+            if not self.may_release(home):
+                days += held
             else:
-                days += ["wait" if day in shoots or self.pays_days_off else "rest" for day in gap]
+                days += held if self.cheapest_gaps and self.cost(held) < self.cost(home) else home
             days.append("work")
         return {work[0] + (n - self.trip) * DAY: status for n, status in enumerate(days + trip)}
 
+    def ways_through(self, before, after, shoots):
+        """Returns a gap's statuses if the actor is held, and if they go home."""
+        gap, trip = dates_through(before + DAY, after - DAY), ["travel"] * self.trip
+        held = ["wait" if day in shoots or self.pays_days_off else "rest" for day in gap]
+        return held, trip + ["released"] * (len(gap) - 2 * self.trip) + trip
+
+    def may_release(self, home):
+        return "released" in home and self.minimum is not None and len(home) >= self.minimum
+
+    def cost(self, days):
+        return sum(self.rates[status] for status in days)
+
     def pay(self, statuses):
-        return sum(self.rates[status] for status in statuses.values())
+        return self.cost(statuses.values())
 
     def clashes(self, statuses):
         return {
@@ -94,7 +106,7 @@ class Production:
         scene_casts = {scene["id"]: scene["cast"] for scene in source["scenes"]}
         days = sorted(source["days"], key=lambda day: day["date"])
         self.currency = source.get("currency", "$")
-        self.actors = [Actor(entry) for entry in source["cast"]]
+        self.actors = [Actor(entry, source.get("cheapest_gaps", False)) for entry in source["cast"]]
         self.locations = [Resource(entry) for entry in source.get("locations", [])]
         by_key = {location.key: location for location in self.locations}
         self.scenes = list(scene_casts)

@@ -11,7 +11,7 @@ import sys
 
 sys.dont_write_bytecode = True
 from audit import audit, audit_plan
-from model import DAY, Production
+from model import DAY, Production, dates_through
 
 TOP = pathlib.Path(__file__).resolve().parent.parent
 
@@ -99,6 +99,21 @@ def with_orders_and_locations(rng, source):
     return source
 
 
+def with_cheapest_gaps(rng, source):
+    """Most trips cost about as much as a few days of waiting, so that the choice goes both ways.
+    Some actors are unavailable on every day off among the shoots, where only a trip can clash."""
+    production = Production(source)
+    first, *_, last = production.shoots
+    days_off = [str(day) for day in dates_through(first, last) if day not in production.shoots]
+    for actor in source["cast"]:
+        if rng.random() < 0.7:
+            travel = {"days": rng.choice([1, 1, 2]), "rate": rng.choice([50, 100, 150, 150.01, 400])}
+            actor["contract"] |= {"wait_rate": 100, "travel": travel, "release_gap": rng.randint(1, 6)}
+        if rng.random() < 0.3:
+            actor["unavailable"] = days_off
+    return source | {"cheapest_gaps": True}
+
+
 def productions():
     yield "the README's", json.loads(re.search(r"```json(.*?)```", (TOP / "README.md").read_text("utf-8"), re.S)[1])
     for path in ("examples/salt-harbor.json", "test/data/two-actors.json"):
@@ -116,6 +131,10 @@ def productions():
         rng = random.Random(seed)
         source = with_orders_and_locations(rng, make_production(rng, rng.randint(2, 12), rng.randint(1, 5)))
         yield f"seed {seed}", with_long_diaries(rng, source) if seed % 4 == 0 else source
+    for seed in range(1000, 1300):
+        rng = random.Random(seed)
+        source = with_cheapest_gaps(rng, make_production(rng, rng.randint(4, 16), rng.randint(1, 5)))
+        yield f"seed {seed}", with_orders_and_locations(rng, source) if seed % 4 == 0 else source
 
 
 def situations(production, swap):
@@ -149,6 +168,29 @@ def situations(production, swap):
                 yield f"an entry {distance} days {'before' if last < production.calendar[0] else 'after'}"
 
 
+def choices(production, plain, swap):
+    """Names what `cheapest_gaps` decides in a production. `plain` is the same one without it."""
+    shoots = production.shoots
+    if swap != plain.best_swap():
+        yield "a swap that the cheaper ways change"
+    if swap and not plain.allows(*swap):
+        yield "a swap that a trip no longer rules out"
+
+    for actor, plain_actor in zip(production.actors, plain.actors):
+        statuses, plain_statuses = actor.statuses(shoots), plain_actor.statuses(shoots)
+        assert actor.pay(statuses) <= plain_actor.pay(plain_statuses), f"{actor.name} costs more"
+        if actor.clashes(statuses) != actor.clashes(plain_statuses):
+            yield "a clash that goes with its trip"
+        work = [day for day, status in statuses.items() if status == "work"]
+        for before, after in zip(work, work[1:]):
+            held, home = actor.ways_through(before, after, shoots)
+            extra = actor.cost(home) - actor.cost(held)
+            if actor.may_release(home) and actor.trip:
+                yield "a tie" if extra == 0 else "a cheaper hold" if extra > 0 else "a cheaper trip"
+            elif "released" in home and not actor.may_release(home) and extra < 0:
+                yield "a cheaper trip that the minimum forbids"
+
+
 seen = collections.Counter()
 for (name, source), most in zip(productions(), itertools.cycle([2, 3, 99])):
     try:
@@ -157,6 +199,8 @@ for (name, source), most in zip(productions(), itertools.cycle([2, 3, 99])):
         assert swap == production.best_swap(), f"it swaps {swap}, and should swap {production.best_swap()}"
         swaps = audit_plan(source, "production.json", most)
         assert swaps == production.plan(most), f"it plans {swaps}, and should plan {production.plan(most)}"
+        if source.get("cheapest_gaps"):
+            seen.update(choices(production, Production(source | {"cheapest_gaps": False}), swap))
     except Exception:
         print(f"in {name} production: {json.dumps(source)}", file=sys.stderr)
         raise
@@ -164,5 +208,5 @@ for (name, source), most in zip(productions(), itertools.cycle([2, 3, 99])):
     if len(swaps) > 1:
         seen["a plan that's cut short" if len(swaps) == most else "a plan that runs out"] += 1
 
-# The productions really do reach each of the five statuses, and the 22 other cases above.
-assert len(seen) == 27 and min(seen.values()) >= 10, seen
+# The productions really do reach each of the five statuses, and the 29 other cases above.
+assert len(seen) == 34 and min(seen.values()) >= 10, seen
