@@ -108,7 +108,8 @@ fn Savings.gap_cost(self, contract: Contract, previous: Size?, next: Size?) -> I
 
   (some(before), some(after)) = (previous, next) else return 0
   gap = after - before - 1
-  shoots = @shoots_before[after] - @shoots_before[before] - 1
-  if contract.sends_home(gap, shoots) { return contract.round_trip_cost() }
-  contract.holding_cost(gap, shoots)
+  may_release = contract.releases(gap)
+  if may_release and not contract.cheapest_gaps { return contract.round_trip_cost() }
+  held = contract.holding_cost(gap, shoots: @shoots_before[after] - @shoots_before[before] - 1)
+  if may_release { min(held, contract.round_trip_cost()) } else { held }
 }
