@@ -36,13 +36,9 @@ pub fn Contract.releases(self, gap: Int) -> Bool {
   @release_gap is some(minimum) and gap >= minimum and gap > 2 * @travel_days
 }
 
-// `shoots` counts the gap's shooting days. The trips are priced only once a release is allowed.
+// `shoots` counts the gap's shooting days. The costs are i128s, so that no rate can overflow them.
 pub fn Contract.sends_home(self, gap: Int, shoots: Int) -> Bool {
-  @releases(gap) and (not @cheapest_gaps or @round_trip_cost() <= @holding_cost(gap, shoots))
-}
-
-pub fn Contract.round_trip_cost(self) -> Int { 2 * @travel_days * @travel_rate }
-
-pub fn Contract.holding_cost(self, gap: Int, shoots: Int) -> Int {
-  @wait_rate * if @pays_days_off { gap } else { shoots }
+  going = 2 * i128(@travel_days) * @travel_rate
+  holding = i128(@wait_rate) * if @pays_days_off { gap } else { shoots }
+  @releases(gap) and (not @cheapest_gaps or going <= holding)
 }

@@ -7,7 +7,10 @@ import ./contract { Contract }
 import ./engagement { Engagement, are_engagements_of, engagements_of }
 import ./pay { pay_between, pay_due }
 import ./schedule { Schedule, Shoot, calls_in, cast_pay, is_cast, pay_of }
-import ./status { Call, allows_release, call_before, call_from, status_due, trip_pay }
+import ./status {
+  Call, allows_release, call_before, call_from, goes_home, only_days_off_matter, shoots_until,
+  status_due, trip_pay,
+}
 import ./swap { Swap, swapped }
 
 pub spec fn are_shoots(schedule: Schedule, one: Int, other: Int) -> Bool {
@@ -109,7 +112,10 @@ fn Savings.gap_cost(self, contract: Contract, previous: Size?, next: Size?) -> I
   (some(before), some(after)) = (previous, next) else return 0
   gap = after - before - 1
   may_release = contract.releases(gap)
-  if may_release and not contract.cheapest_gaps { return contract.round_trip_cost() }
-  held = contract.holding_cost(gap, shoots: @shoots_before[after] - @shoots_before[before] - 1)
-  if may_release { min(held, contract.round_trip_cost()) } else { held }
+  if may_release and not contract.cheapest_gaps { return round_trip_cost(contract) }
+  shoots = @shoots_before[after] - @shoots_before[before] - 1
+  holding = contract.wait_rate * if contract.pays_days_off { gap } else { shoots }
+  if may_release { min(holding, round_trip_cost(contract)) } else { holding }
 }
+
+fn round_trip_cost(contract: Contract) -> Int { 2 * contract.travel_days * contract.travel_rate }

@@ -104,6 +104,7 @@ pub spec fn may_swap(schedule: Schedule, first: Int, second: Int) -> Bool {
 spec fn may_move(schedule: Schedule, source: Int, target: Int) -> Bool {
   schedule.days[source] is some(shoot)
     and not shoot.is_locked
+    and schedule.days[target] is not none
     and (every id in shoot.scenes { not is_shut_out(schedule, id, target) })
     and every actor in shoot.cast {
       not is_absent(schedule, actor, target)
@@ -174,15 +175,15 @@ fn Swap.keeps_order(self, schedule: Schedule, orders: Orders, source: Size) -> B
   shoot.scenes.all(id => orders.hold_for(id, self))
 }
 
-// What's shot on `source` isn't locked, its cast can work on `target` and make their new trips, and
-// its locations can be had on `target`.
+// What's shot on `source` isn't locked, and `target` is a shooting day. The cast can work on it and
+// make their new trips, and the locations can be had.
 fn can_move(schedule: Schedule, engagements: [Engagement], source: Size, target: Size) -> Bool {
   proved require are_engagements_of(schedule, engagements)
   proved require source != target, source < schedule.days.size, target < schedule.days.size
   claim result == may_move(schedule, source, target)
 
   shoot = schedule.days[source] else return false
-  if shoot.is_locked { return false }
+  if shoot.is_locked or schedule.days[target] is none { return false }
 
   has_cast = shoot.cast.all(actor => {
     engagement = engagements[actor]

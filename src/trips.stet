@@ -4,7 +4,7 @@ part proofs/trips
 import ./contract { Contract }
 import ./engagement { Engagement, is_absent_on }
 import ./schedule { Actor }
-import ./status { Call, allows_release, call_before, call_from, status_due }
+import ./status { Call, call_before, call_from, goes_home, only_days_off_matter, status_due }
 import ./swap { swapped }
 
 // The working day that a day of travel leads to or from.
@@ -43,7 +43,11 @@ pub spec fn adds_clash(person: Actor, calls: [Call], first: Int, second: Int) ->
 }
 
 spec fn is_move(calls: [Call], source: Size, target: Size) -> Bool {
-  source != target and source < calls.size and target < calls.size and calls[source] == :called
+  source != target
+    and source < calls.size
+    and target < calls.size
+    and calls[source] == :called
+    and calls[target] != :day_off
 }
 
 // Whether a working day has a trip to it, and a trip home from it.
@@ -77,6 +81,7 @@ fn clashes_at(engagement: Engagement, work: Size, source: Size, target: Size) ->
   claim result == has_new_clash(engagement, source, target, work)
 
   contract = engagement.person.contract
+  proof only_days_off_matter(contract, engagement.calls, swapped(engagement.calls, source, target))
   is_absent_before = engagement.is_absent_between(work - contract.travel_days, work - 1)
   is_absent_after = engagement.is_absent_between(work + 1, work + contract.travel_days)
   if not is_absent_before and not is_absent_after { return false }
@@ -100,6 +105,9 @@ fn clashes_at(engagement: Engagement, work: Size, source: Size, target: Size) ->
 }
 
 fn trips_of(engagement: Engagement, work: Size, neighbors: (Size?, Size?)) -> Trips {
+  proved require (neighbors.0 else -1) < work < (neighbors.1 else engagement.calls.size)
+  proved require (neighbors.1 else work) < engagement.calls.size
+
   (previous, next) = neighbors
   Trips {
     out: if previous is some(before) { engagement.would_go_home(before, work) } else { true },

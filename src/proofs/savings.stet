@@ -17,6 +17,13 @@ spec fn fits(contract: Contract, days: [Shoot?], calls: [Call]) -> Bool {
   }
 }
 
+proof fn shoots_agree(contract: Contract, days: [Shoot?], calls: [Call], end: Int) {
+  require fits(contract, days, calls), 0 <= end <= days.size
+  claim shoots_until(calls, end) == shoots_in(days, end)
+
+  if end > 0 { shoots_agree(contract, days, calls, end - 1) }
+}
+
 // There's no work between these. Each is a working day, or else just outside the calendar.
 spec fn is_stretch(calls: [Call], before: Int, after: Int) -> Bool {
   -1 <= before < after <= calls.size
@@ -25,8 +32,8 @@ spec fn is_stretch(calls: [Call], before: Int, after: Int) -> Bool {
     and every day in before + 1..after { calls[day] != :called }
 }
 
-spec fn is_held(contract: Contract, size: Int, before: Int, after: Int) -> Bool {
-  before >= 0 and after < size and not allows_release(contract, after - before - 1)
+spec fn is_held(contract: Contract, calls: [Call], before: Int, after: Int) -> Bool {
+  0 <= before < after < calls.size and not goes_home(contract, calls, before, after)
 }
 
 spec fn paid_waits(contract: Contract, days: [Shoot?], start: Int, end: Int) -> Int {
@@ -37,8 +44,9 @@ spec fn paid_waits(contract: Contract, days: [Shoot?], start: Int, end: Int) -> 
 
 spec fn gap_pay(contract: Contract, days: [Shoot?], before: Int, after: Int) -> Int {
   if not 0 <= before < after < days.size { return 0 }
-  if allows_release(contract, after - before - 1) { return 2 * trip_pay(contract) }
-  contract.wait_rate * paid_waits(contract, days, before + 1, after)
+  held = contract.wait_rate * paid_waits(contract, days, before + 1, after)
+  if not allows_release(contract, after - before - 1) { return held }
+  if contract.cheapest_gaps { min(held, 2 * trip_pay(contract)) } else { 2 * trip_pay(contract) }
 }
 
 // What a call on `day` adds to the cost of the gaps between the other calls.
@@ -61,7 +69,7 @@ proof fn pay_while_held(
   end: Int,
 ) {
   require fits(contract, days, calls), is_stretch(calls, before, after), before < end <= after
-  require is_held(contract, calls.size, before, after)
+  require is_held(contract, calls, before, after)
   decreases end - before
   claim pay_between(contract, calls, before + 1, end)
     == contract.wait_rate * paid_waits(contract, days, before + 1, end)
@@ -86,7 +94,7 @@ proof fn pay_while_away(
   end: Int,
 ) {
   require fits(contract, days, calls), is_stretch(calls, before, after), before < end <= after
-  require not is_held(contract, calls.size, before, after)
+  require not is_held(contract, calls, before, after)
   decreases end - before
   claim pay_between(contract, calls, before + 1, end)
     == contract.travel_rate * days_traveled(contract.travel_days, calls.size, before, after, end)
@@ -109,7 +117,9 @@ proof fn pay_of_stretch(
     == gap_pay(contract, days, before, after)
       + if (before >= 0) != (after < calls.size) { trip_pay(contract) } else { 0 }
 
-  if is_held(contract, calls.size, before, after) {
+  shoots_agree(contract, days, calls, before + 1)
+  shoots_agree(contract, days, calls, after)
+  if is_held(contract, calls, before, after) {
     pay_while_held(contract, days, calls, before, after, after)
   } else {
     pay_while_away(contract, days, calls, before, after, after)
@@ -123,10 +133,12 @@ proof fn pay_splits(contract: Contract, calls: [Call], start: Int, middle: Int, 
 }
 
 proof fn far_pay_is_unchanged(contract: Contract, others: [Call], day: Int, start: Int, end: Int) {
-  require 0 <= day < others.size, 0 <= start <= end <= others.size, others[day] != :called
+  require 0 <= day < others.size, 0 <= start <= end <= others.size, others[day] == :not_called
   require end <= call_before(others, day) + 1 or start >= call_from(others, day)
   claim pay_between(contract, others.with_item_at(day, :called), start, end)
     == pay_between(contract, others, start, end)
+
+  only_days_off_matter(contract, others, others.with_item_at(day, :called))
 }
 
 // An actor's only call also brings the trips out and home.

@@ -6,14 +6,14 @@ spec fn has_trip_out(contract: Contract, calls: [Call], work: Int) -> Bool {
   require 0 <= work < calls.size
 
   before = call_before(calls, work)
-  calls[work] == :called and (before == -1 or allows_release(contract, work - before - 1))
+  calls[work] == :called and (before == -1 or goes_home(contract, calls, before, work))
 }
 
 spec fn has_trip_home(contract: Contract, calls: [Call], work: Int) -> Bool {
   require 0 <= work < calls.size
 
   after = call_from(calls, work + 1)
-  calls[work] == :called and (after == calls.size or allows_release(contract, after - work - 1))
+  calls[work] == :called and (after == calls.size or goes_home(contract, calls, work, after))
 }
 
 spec fn is_on_trip(contract: Contract, calls: [Call], work: Int, day: Int) -> Bool {
@@ -65,13 +65,14 @@ spec fn clashes_beside(engagement: Engagement, source: Int, target: Int, day: In
 
 proof fn clashes_are_near(engagement: Engagement, source: Int, target: Int) {
   require 0 <= source < engagement.calls.size, 0 <= target < engagement.calls.size
-  require engagement.calls[source] == :called
+  require engagement.calls[source] == :called, engagement.calls[target] != :day_off
   claim adds_clash(engagement.person, engagement.calls, source, target)
     == (clashes_beside(engagement, source, target, source)
       or clashes_beside(engagement, source, target, target))
 
   contract = engagement.person.contract
   calls = engagement.calls
+  only_days_off_matter(contract, calls, swapped(calls, source, target))
 
   // The days of new travel are just the days of the new trips.
   prove every work in 0..calls.size, day in 0..calls.size {
