@@ -1,7 +1,7 @@
 // Prices a swap without working out anyone's statuses. Moving a working day changes only the gaps
 // beside its old and new places: the number of working days stays the same, and so do the first
 // trip out and the last trip home, for which the calendar always has room.
-part proofs/savings
+part proofs/cheapest, proofs/savings
 
 import ./contract { Contract }
 import ./engagement { Engagement, are_engagements_of, engagements_of }
