@@ -8,8 +8,7 @@ import ./engagement { Engagement, are_engagements_of, engagements_of }
 import ./pay { pay_between, pay_due }
 import ./schedule { Schedule, Shoot, calls_in, cast_pay, is_cast, pay_of }
 import ./status {
-  Call, allows_release, call_before, call_from, goes_home, only_days_off_matter, shoots_until,
-  status_due, trip_pay,
+  Call, allows_release, call_before, call_from, goes_home, shoots_until, status_due, trip_pay,
 }
 import ./swap { Swap, swapped }
 

@@ -59,18 +59,6 @@ pub proof fn only_days_off_matter(contract: Contract, one: [Call], other: [Call]
   claim every after in 0..one.size, before in 0..after {
     goes_home(contract, one, before, after) == goes_home(contract, other, before, after)
   }
-
-  prove every end in 0..one.size + 1 { shoots_until(one, end) == shoots_until(other, end) } by {
-    same_shoots(one, other, end)
-  }
-}
-
-proof fn same_shoots(one: [Call], other: [Call], end: Int) {
-  require 0 <= end <= one.size, one.size == other.size
-  require every day in 0..one.size { (one[day] == :day_off) == (other[day] == :day_off) }
-  claim shoots_until(one, end) == shoots_until(other, end)
-
-  if end > 0 { same_shoots(one, other, end - 1) }
 }
 
 // Returns the last working day before `day`, or -1 if there's none.

@@ -30,13 +30,5 @@ proof fn rest_costs_no_more(contract: Contract, days: [Shoot?], calls: [Call], b
   after = call_from(calls, before + 1)
   pay_of_stretch(cheapest, days, calls, before, after)
   pay_of_stretch(plain, days, calls, before, after)
-  if after < calls.size {
-    rest_costs_no_more(contract, days, calls, after)
-    prove pay_between(cheapest, calls, after, after + 1) == contract.work_rate
-    prove pay_between(plain, calls, after, after + 1) == contract.work_rate
-    pay_splits(cheapest, calls, before + 1, after, calls.size)
-    pay_splits(cheapest, calls, after, after + 1, calls.size)
-    pay_splits(plain, calls, before + 1, after, calls.size)
-    pay_splits(plain, calls, after, after + 1, calls.size)
-  }
+  if after < calls.size { rest_costs_no_more(contract, days, calls, after) }
 }

@@ -117,6 +117,7 @@ proof fn pay_of_stretch(
     == gap_pay(contract, days, before, after)
       + if (before >= 0) != (after < calls.size) { trip_pay(contract) } else { 0 }
 
+  // The choice counts shooting days in the calls, and the price counts them in the calendar.
   shoots_agree(contract, days, calls, before + 1)
   shoots_agree(contract, days, calls, after)
   if is_held(contract, calls, before, after) {
@@ -137,8 +138,6 @@ proof fn far_pay_is_unchanged(contract: Contract, others: [Call], day: Int, star
   require end <= call_before(others, day) + 1 or start >= call_from(others, day)
   claim pay_between(contract, others.with_item_at(day, :called), start, end)
     == pay_between(contract, others, start, end)
-
-  only_days_off_matter(contract, others, others.with_item_at(day, :called))
 }
 
 // An actor's only call also brings the trips out and home.
