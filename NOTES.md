@@ -21,7 +21,6 @@
 ## Other rules
 - A gap is the calendar days strictly between two working days. Days off count, and so do the days that a released actor would spend traveling.
 - Without `cheapest_gaps`, release is automatic once the gap meets the minimum and leaves a day at home, even if the trip costs more than waiting would.
-- With `cheapest_gaps`, the actor is held through such a gap if that costs less than the trips home and back. A tie sends them home, and unavailable dates don't sway the choice.
 - Waiting is paid on the company's days off only if the contract says so.
 - To use an unavailable actor is to have them work or travel on that date. They may wait through it.
 - A clash in the given schedule is drawn and costed, with a warning. A suggested swap may leave one on work or a trip that it doesn't touch.

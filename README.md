@@ -56,6 +56,19 @@ can be on several days.
 | `travel` | Days each way and pay for each, at the start, at the end and around every release | No travel |
 | `pays_days_off` | Whether waiting is paid on the company's days off too | `false` |
 
+An actor goes home in every gap that meets their `release_gap` and leaves a day at home after the
+travel. With `"cheapest_gaps": true` at the schedule's top level, they're held through such a gap
+instead if that costs less:
+
+- Holding costs the wait rate for each day of the gap, with days off paid only if the contract says so.
+- Going home costs the travel days, home and back, or nothing with no `travel`. A tie goes home.
+- Each gap is decided by itself, and afresh for each swap. Unavailable dates don't sway the choice,
+  and only a trip that's made gets a warning or rules out a swap.
+- Nobody goes home in a gap below their `release_gap`, or without one, even if that would be cheaper.
+  The trips before the first working day and after the last are always made.
+
+The field is `false` if it's left out, and any value but `true` or `false` is refused.
+
 A schedule may also list its locations, and a scene may name one, and the scenes that it comes after:
 
     "locations": [{"name": "The pier", "unavailable": ["2027-03-02"]}],
@@ -83,18 +96,20 @@ names the first in its list and counts the rest. These two limits won't catch ev
 
 ## How sure you can be
 
-**Proved,** for any number of actors and days:
+**Proved,** for any number of actors and days, with or without `cheapest_gaps`:
 - Once the JSON is decoded, each actor gets the contract and the unavailable dates that are written
   under their name, and each day's scenes and lock go on its date. A day's cast is everyone in its
   scenes, once each. The calendar has room for any actor's trips around any shooting day. Each
   scene gets the orders and the location that it names, and each location its unavailable dates.
+  The schedule's `cheapest_gaps` applies to every actor.
 - No schedule that's handed to the drawing code has more than 1830 dates. The calendar is no longer
   than the shoot and the trips need, and the check of its length passes every one that fits.
 - Every row that's handed to the drawing code, before or after the plan, follows that actor's own
   contract. It has exactly one status on each day, and work on just the days whose cast they're in.
 - A gap is a release exactly when it meets that contract's minimum and leaves a day at home after
-  the travel. Otherwise the actor is held through it. Nobody is at home on a day that they need for
-  getting to or from the set.
+  the travel, and, with `cheapest_gaps`, holding wouldn't cost less. Otherwise the actor is held
+  through it. Nobody is at home on a day that they need for getting to or from the set.
+- On the same days, no actor costs more with `cheapest_gaps` than without it.
 - Each bar costs its days times the contract's rate. A row's working, travel and waiting figures
   count those days and add up to its total, which is what the contract owes day by day. The whole
   cast's total, before or after the plan, is what all the contracts owe.
@@ -125,10 +140,10 @@ the largest rates; the words of a refusal; the other warnings; the command line;
 the list; the revised file; and the SVG itself, including which rows it shows, which dates it tints
 and the whole cast's other figures. A script reads the picture back and compares its bars, figures,
 dates, locks, absences, warnings and swaps with a separate, slow model (test/model.py), and likewise
-the list and the revised file. It does that for 1,000 generated productions of up to 45 shooting days
-and 15 actors, half of them made with orders and locations, where the model also tries every swap at
-every step. It does so too for one of 520 days and 300 actors, which the command charts in under a
-second, and checks the chart of one with all 1830 dates.
+the list and the revised file. It does that for 1,300 generated productions of up to 45 shooting days
+and 15 actors, where the model also tries every swap at every step. Of those, 575 are made with orders
+and locations, and 300 with `cheapest_gaps`. It audits one of 520 days and 300 actors too, which the
+command charts in under a second, and checks the chart of one with all 1830 dates.
 
 With hundreds of actors on every day, 520 days take a few seconds. Shooting on nearly all of 1830
 dates, with 300 actors, takes about ten. Each further swap of a plan takes about as long again, so a
