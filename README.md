@@ -96,51 +96,63 @@ names the first in its list and counts the rest. These two limits won't catch ev
 
 ## How sure you can be
 
-**Proved,** for any number of actors and days, with or without `cheapest_gaps`:
-- Once the JSON is decoded, each actor gets the contract and the unavailable dates that are written
-  under their name, and each day's scenes and lock go on its date. A day's cast is everyone in its
-  scenes, once each. The calendar has room for any actor's trips around any shooting day. Each
-  scene gets the orders and the location that it names, and each location its unavailable dates.
-  The schedule's `cheapest_gaps` applies to every actor.
-- No schedule that's handed to the drawing code has more than 1830 dates. The calendar is no longer
-  than the shoot and the trips need, and the check of its length passes every one that fits.
-- Every row that's handed to the drawing code, before or after the plan, follows that actor's own
-  contract. It has exactly one status on each day, and work on just the days whose cast they're in.
-- A gap is a release exactly when it meets that contract's minimum and leaves a day at home after
-  the travel, and, with `cheapest_gaps`, holding wouldn't cost less. Otherwise the actor is held
-  through it. Nobody is at home on a day that they need for getting to or from the set.
-- On the same days, no actor costs more with `cheapest_gaps` than without it.
-- Each bar costs its days times the contract's rate. A row's working, travel and waiting figures
-  count those days and add up to its total, which is what the contract owes day by day. The whole
-  cast's total, before or after the plan, is what all the contracts owe.
-- A suggested swap moves no locked day or day off. Nobody in the scenes that move is unavailable on
-  their new date, or during the trip to it or home from it. Nor does any other trip that the swap
-  adds or changes fall on an unavailable date. No scene that moves ends up at an unavailable
-  location, or on either side of a broken order. A swap is ruled out only for one of those reasons.
-- Each swap of a plan saves what it says, and no allowed swap saves more at that step. Of equal ones
-  it's the earliest. A plan has no more swaps than were asked for, and fewer only if no allowed swap
-  saves anything. The chart says that no swap saves money only if no allowed swap does.
-- The office can stop after any swap of a plan. By then no locked day has moved, no order that held
-  is broken, and no actor or location is newly needed on an unavailable date.
-- The swaps' savings add up, to the cent, to the given schedule's total less that of the schedule
-  that the plan leaves. That the revised file holds that schedule is only tested.
-- A far-off warning is made for an actor or a location exactly when one of its unavailable entries is
-  far off, and it's in the list of warnings. Its words, its place in the list and showing it are only
-  tested.
+**Proved,** with or without `cheapest_gaps`.
 
-The proofs start after the JSON is decoded and a scene's names are matched to the cast list, and
-stop where rows and amounts become SVG, text or JSON. They're about runs that finish, so they don't say that a
-valid file is accepted, or that the command never stops on an overflow.
+The schedule:
+- Each actor gets the contract and the unavailable dates that are written under their name, and the
+  schedule's `cheapest_gaps`. Each scene gets its orders and its location, and each location its
+  unavailable dates.
+- Each day's scenes and lock go on its date. Its cast is everyone in those scenes, once each.
+- The calendar has room for anyone's trips around any shooting day, and is no longer than that needs.
+  It never has more than 1830 dates, and one that fits isn't refused for its length.
+- An actor or a location with a far-off unavailable entry gets a warning.
+
+The bars and costs, before and after the plan:
+- Each actor has exactly one status on each day, which follows their own contract. They work on just
+  the days whose cast they're in.
+- An actor is released exactly when the gap meets their `release_gap` and leaves a day at home after
+  the travel. With `cheapest_gaps`, going home must also cost no more than holding. In any other gap
+  they're held.
+- Nobody is at home on a day that they need for getting to or from the set.
+- Each bar costs its days times the contract's rate. An actor's working, travel and waiting figures
+  match their bars, and add up to what their contract owes. The whole cast's total is what all the
+  contracts owe.
+- On the same days, no actor costs more with `cheapest_gaps` than without it.
+
+The swaps:
+- A swap is allowed exactly when all of these hold:
+  - It moves no locked day or day off.
+  - Nobody in the scenes that move is unavailable on their new date, or on a trip to it or from it.
+  - No other trip that it adds or changes falls on a date when that actor is unavailable.
+  - No scene that moves ends up at an unavailable location, or on either side of a broken order.
+- Each swap of a plan is allowed and saves what it says, and no allowed swap saves more at that step.
+  A tie goes to the earliest.
+- A plan has no more swaps than were asked for. It has fewer, or the chart says that no swap saves
+  money, only if no allowed swap saves anything.
+- The office can stop after any swap. By then no locked day has moved, no order that held is broken,
+  and no unavailable date has new work or travel for that actor, or a new scene at that location.
+- The savings add up, to the cent, to the total before the plan less the total after it.
+
+A swap may still leave an actor held through a date when they're unavailable, even one that they
+would have spent at home. It may also leave trouble that the given schedule already had.
+
+The proofs cover working out the answers, and not reading the file or showing them. Nor do they say
+that every valid file is accepted, or that the command never stops on an overflow.
 
 **Also checked on every run:** each swap's saving is the difference between the bars before and
 after it.
 
-**Only tested:** decoding the file, matching names, and what else is accepted or refused, including
-the largest rates; the words of a refusal; the other warnings; the command line; saving files; speed;
-the list; the revised file; and the SVG itself, including which rows it shows, which dates it tints
-and the whole cast's other figures. A script reads the picture back and compares its bars, figures,
-dates, locks, absences, warnings and swaps with a separate, slow model (test/model.py), and likewise
-the list and the revised file. It does that for 1,300 generated productions of up to 45 shooting days
+**Only tested:**
+- Reading: decoding the JSON, matching a scene's names to the cast list, and what else is accepted or
+  refused, including the largest rates.
+- Warnings: those of work or travel on an unavailable date, an unavailable location, a broken order
+  and a scene that's on no day. Also the words, order and showing of all warnings and refusals.
+- Output: the list, the revised file and the SVG. That includes which schedule and rows each part of
+  the chart shows, the tinted dates, the change beside each total and the whole cast's other figures.
+- The command line, saving files, and speed.
+
+A script reads back the picture, the list and the revised file, and compares them with a separate,
+slow model (test/model.py). It does that for 1,300 generated productions of up to 45 shooting days
 and 15 actors, where the model also tries every swap at every step. Of those, 575 are made with orders
 and locations, and 300 with `cheapest_gaps`. It audits one of 520 days and 300 actors too, which the
 command charts in under a second, and checks the chart of one with all 1830 dates.
