@@ -1,5 +1,5 @@
 // These tests run the real main on a simulated machine.
-import server/scenarios { CommandResult, check_all_or_nothing, read_file, run_command }
+import server/scenarios { CommandResult, check_all_or_nothing, read_file, run_command, write_file }
 
 const sample: Str = embed "../test/data/two-actors.json"
 const seven_days: Str = embed "../test/data/seven-days.json"
@@ -445,5 +445,39 @@ test "a plan follows the cheaper ways, and the revised schedule keeps the field"
 
     expect run_command("new.json --list") == no_swap("$8,000.00")
     expect read_file("new.json") is some(saved) and saved.contains(`"cheapest_gaps": true`)
+  })
+}
+
+// Ann works on the first and the last of three shooting days, and the first is locked.
+const three_days = """
+  \{"cast": [\{"name": "Ann", "contract": \{"work_rate": 900, "wait_rate": 450.50}}],
+  "scenes": [\{"id": "1", "cast": ["Ann"]}, \{"id": "2", "cast": []}, \{"id": "3", "cast": ["Ann"]}],
+  "days": [\{"date": "2027-03-01", "scenes": ["1"], "locked": true},
+    \{"date": "2027-03-02", "scenes": ["2"]}, \{"date": "2027-03-03", "scenes": ["3"]}]}
+  """
+
+fn refusal(exit_code: u8, message: Str) -> CommandResult {
+  CommandResult { exit_code, stderr: "cast-days: {message}\n" }
+}
+
+test "a chart replaces a chart, but not a schedule that's piped in or any other" with scenarios {
+  with_tool(() => {
+    spared = refusal(2, "the chart would overwrite a schedule")
+    other = "\u{feff}\n  {seven_days}"
+    write_file("plan.json", three_days)
+    write_file("other.json", other)
+    write_file("chart.svg", "<svg xmlns=\"http://www.w3.org/2000/svg\"/>\n")
+
+    expect run_command("-o plan.json", input: three_days) == spared
+    expect run_command("plan.json --list -o other.json") == spared
+    expect read_file("plan.json") == three_days and read_file("other.json") == other
+    expect run_command("plan.json --list -o chart.svg") == CommandResult {
+      stdout: """
+        Now: $2,250.50
+        1. Swap 2027-03-02 and 2027-03-03 to save $450.50
+        After: $1,800.00, saving $450.50
+
+        """,
+    }
   })
 }
