@@ -77,6 +77,10 @@ fn check_outputs(options: Options) {
 }
 
 fn run(options: Options) {
+  // A refused run changes no file.
+  claim if fails Failure { trouble: :invalid | :unreadable, .. } { io.save_or_print never called }
+  claim never uses files except [files.read, io.save_or_print]
+
   check_outputs(options)
   source = io.reader_or_stdin(options.file?.path()).read_all() catch e { fail unreadable(e) }
   schedule = input.read_schedule(source) catch e {

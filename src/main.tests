@@ -1,5 +1,7 @@
 // These tests run the real main on a simulated machine.
-import server/scenarios { CommandResult, check_all_or_nothing, read_file, run_command, write_file }
+import server/scenarios {
+  CommandResult, check_all_or_nothing, read_file, read_file_bytes, run_command, write_file,
+}
 
 const sample: Str = embed "../test/data/two-actors.json"
 const seven_days: Str = embed "../test/data/seven-days.json"
@@ -479,5 +481,48 @@ test "a chart replaces a chart, but not a schedule that's piped in or any other"
 
         """,
     }
+  })
+}
+
+type Encoding = plain | utf8 | utf16_le | utf16_be
+
+// All but plain text begins with a byte-order mark.
+fn encoded(text: Str, encoding: Encoding) -> List<u8> {
+  marked = "\u{feff}{text}"
+  match encoding {
+    :plain => copy text.bytes
+    :utf8 => copy marked.bytes
+    :utf16_le => marked.char_list().flat_map(c => copy u16(Int(c)).le_bytes()[..])
+    :utf16_be => marked.char_list().flat_map(c => copy u16(Int(c)).be_bytes()[..])
+  }
+}
+
+test "the chart replaces a file just when its text doesn't begin with a brace" with scenarios {
+  encoding = each(Encoding.all)
+  space = each("", "\r\n\t ", "\u{a0}\u{3000}".repeat(2000))
+  text = each(three_days, "\{", "\{ not JSON", "", "[\{}]", "<svg>\{", "\u{7b7b}")
+  old_file = encoded("{space}{text}", encoding)
+  with_tool(() => {
+    write_file("out", old_file)
+    answer = run_command("-o out --revised old.json", input: three_days)
+    if text.starts_with("\{") {
+      expect answer == refusal(2, "the chart would overwrite a schedule")
+      expect read_file_bytes("out") == old_file and read_file("old.json") == "old"
+    } else {
+      expect answer == CommandResult {}
+        and read_file("out") == run_command("", input: three_days).stdout
+    }
+  })
+}
+
+test "any other refusal keeps its words when -o names a schedule" with scenarios {
+  with_tool(() => {
+    expect run_command("in -o seven --revised in")
+      == refusal(2, "the revised schedule would overwrite the schedule")
+    expect run_command("in -o seven --revised seven")
+      == refusal(2, "the chart would overwrite the revised schedule")
+    expect run_command("x -o seven") == refusal(2, `"x": no such file or folder`)
+    expect run_command("-o seven", input: "\{}") == refusal(1, `"cast": is needed`)
+    expect read_file("in") == sample and read_file("seven") == seven_days
   })
 }

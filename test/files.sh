@@ -41,10 +41,32 @@ complain() {
 }
 
 for option in -o --revised; do
-  try 0 new.svg copy.json
+  try 0 new.svg
   try 2 plan.json ../files/plan.json "$PWD/files/plan.json" soft hard
   try 3 . nowhere/new.svg plan.json/new.svg loop loop/new.svg "$(printf %0300d 0)"
 done
+option=--revised
+try 0 copy.json
+option=-o
+try 2 copy.json twin
+
+# A pipe hides which file the schedule came from, so only the chart can be kept off it.
+input='from a pipe'
+for out in plan.json ../files/plan.json soft hard copy.json; do
+  reset
+  code=0
+  (cd files && cat plan.json | "$PROGRAM" --revised new -o "$out") 2> err || code=$?
+  [ "$code" = 2 ] && [ ! -e files/new ] && cmp -s "files/$out" "$original" || complain "wasn't refused"
+done
+(cd files && cat plan.json | "$PROGRAM" --revised plan.json) > printed 2> err
+cmp files/plan.json wanted--revised
+
+# Nothing is read from a named pipe that the chart is to go to.
+mkfifo files/pipe
+timeout 20 cat files/pipe > printed &
+timeout 20 "$PROGRAM" "$original" -o files/pipe 2> err
+wait $!
+cmp printed wanted-o
 
 # Two names for one file are refused, either way round, whether or not it exists yet.
 refuse() {
