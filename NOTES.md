@@ -17,6 +17,7 @@
 11. The office can stop after any swap of a plan: by then no locked day has moved, no order that held is broken, and no actor or location is newly needed on an unavailable date.
 12. The swaps' savings add up, to the cent, to the difference between the given and revised schedules' totals.
 13. On the same days, no actor costs more with `cheapest_gaps` than without it.
+14. A refused run changes no file.
 
 ## Other rules
 - A gap is the calendar days strictly between two working days. Days off count, and so do the days that a released actor would spend traveling.
@@ -44,5 +45,6 @@
 - Where there's no swap, the explanation mentions locations and order only if some scene has a `location` or names a scene in `after`.
 - `--swaps` takes up to 2^63 − 1.
 - The revised schedule is indented JSON with the given fields, in the given order, and numbers as they were written.
+- An `-o` is refused for naming a schedule only if nothing else is refused, and before any warning. That file may be in UTF-8, or in UTF-16 with its byte-order mark, and white space is Unicode's.
 - The revised schedule is saved first, then the chart, and then the list is printed. The first that fails ends the run with exit 3.
 - The list shows a control character or a direction mark in the currency as U+FFFD.

@@ -11,7 +11,12 @@ would save the most, or a plan of several, and redraws the rows that change.
 Open the chart in a browser, and point at a bar or a shooting day for its details. With no file the
 command reads standard input, and with no `-o` it prints the SVG. It exits with 1 for a mistake in
 the schedule, 2 for a bad command line or an unreadable file, and 3 if an output can't be written.
-It refuses, with 2, an `-o` or a `--revised` that names the schedule's own file or the other's.
+
+It refuses, with 2, an `-o` or a `--revised` that names the schedule's own file or the other's. It
+also refuses an `-o` that names any ordinary file whose first character, after any byte-order mark and
+white space, is `{`, since that may be a schedule. A refused run changes no file. Other files,
+unreadable ones, devices and pipes don't get that protection. Nor does the file that `--revised`
+names, so it can replace another schedule, or the one that's piped in.
 
 | Option | What it does |
 |-|-|

@@ -8,6 +8,7 @@ import ./input
 import ./listing
 import ./plan { Plan, SwapCount }
 import ./revision
+import ./sniff
 import ./warnings
 
 // Draws each actor's working, waiting and released days, and what they cost, as an SVG chart.
@@ -76,6 +77,17 @@ fn check_outputs(options: Options) {
   }
 }
 
+// A pipe hides which file the schedule came from, and other schedules matter as much.
+fn check_chart_file(path: Path?) {
+  out = path else return
+
+  // Whether a file that can't be read may be replaced is left to the save.
+  is_schedule = sniff.looks_like_schedule(out) catch _ { false }
+  if is_schedule {
+    fail Failure { trouble: :unreadable, message: "the chart would overwrite a schedule" }
+  }
+}
+
 fn run(options: Options) {
   // A refused run changes no file.
   claim if fails Failure { trouble: :invalid | :unreadable, .. } { io.save_or_print never called }
@@ -87,6 +99,7 @@ fn run(options: Options) {
     fail Failure { trouble: :invalid, message: e.message }
   }
 
+  check_chart_file(options.out?.path())
   concerns = warnings.find(schedule)
   for concern in concerns {
     Log.line("cast-days: warning: {system.unquoted_line(concern)}")

@@ -1,6 +1,7 @@
 // These tests run the real main on a simulated machine.
 import server/scenarios {
-  CommandResult, check_all_or_nothing, read_file, read_file_bytes, run_command, write_file,
+  CommandResult, check_all_or_nothing, main_host, read_file, read_file_bytes, run_command,
+  write_file,
 }
 
 const sample: Str = embed "../test/data/two-actors.json"
@@ -524,5 +525,15 @@ test "any other refusal keeps its words when -o names a schedule" with scenarios
     expect run_command("x -o seven") == refusal(2, `"x": no such file or folder`)
     expect run_command("-o seven", input: "\{}") == refusal(1, `"cast": is needed`)
     expect read_file("in") == sample and read_file("seven") == seven_days
+  })
+}
+
+test "a file that can't be read isn't taken for a schedule" with scenarios {
+  with_tool(() => {
+    main_host().edit_disk(disk => {
+      with Fs, Disk, FileInfo, FileControl = edit disk { file_details.chmod("seven", 0o200) }
+    })
+
+    expect run_command("-o seven", input: three_days) == CommandResult {}
   })
 }
