@@ -537,3 +537,10 @@ test "a file that can't be read isn't taken for a schedule" with scenarios {
     expect run_command("-o seven", input: three_days) == CommandResult {}
   })
 }
+
+test "a rate of 1.200 is refused, and not paid as 1.20" with scenarios {
+  with_tool(() => {
+    expect run_command("--list", input: three_days.replace("900", "1.200"))
+      == refusal(1, `"cast[0].contract.work_rate": must have at most 2 digits after the point`)
+  })
+}
