@@ -109,3 +109,61 @@ test "damaged input is read or refused, and never panics" (position: u16, new_by
   if new_byte is some(byte) { source[index] = byte } else { source.truncate(index) }
   _ = read_schedule(source) catch _ { return }
 }
+
+// The sample, with one of its rates written another way, and that field's path.
+fn with_rate(field: Int, written: Str) -> (Text, Text) {
+  (name, given, path) = [
+    ("work_rate", "1000.05", "cast[0].contract.work_rate"),
+    ("wait_rate", "500", "cast[0].contract.wait_rate"),
+    ("work_rate", "9", "cast[1].contract.work_rate"),
+    ("wait_rate", "8", "cast[1].contract.wait_rate"),
+    ("rate", "0.5", "cast[1].contract.travel.rate"),
+  ][field]
+  (sample.replace("\"{name}\": {given}", "\"{name}\": {written}"), path)
+}
+
+test "a rate is paid as it's written with up to two places, and refused with any more" {
+  whole = each(0, 1, 1200)
+  places = each(
+    "",
+    ".0",
+    ".5",
+    ".00",
+    ".20",
+    ".05",
+    ".000",
+    ".200",
+    ".250",
+    ".255",
+    ".2000000000000000000000",
+  )
+  number = "{whole}{places}"
+  field = each(0..5)
+  (source, path) =
+    with_rate(field, each(number, "\"{number}\"", "\"{number.replace(".", `\u002e`)}\""))
+
+  if places.size > ".00".size {
+    expect read_schedule(source) fails Invalid {
+      message: "\"{path}\": must have at most 2 digits after the point",
+    }
+  } else {
+    rates = read_schedule(source).actors
+        .flat_map(actor => { [actor.contract.work_rate, actor.contract.wait_rate] })
+      + [read_schedule(source).actors[1].contract.travel_rate]
+    expect rates[field] == "{whole}{places.trim_prefix(".").pad_end(2, '0')}".to_int()
+  }
+}
+
+test "a third place is refused in the same words whatever its digit, if the rate is bad anyway" {
+  start = each("-1.20", `"-1.20`, "99999999999999999999.00", `"+1.20`, `".20`, `"1.200.00`)
+  end = if start.starts_with("\"") { "\"" } else { "" }
+  expect refusal("1000.05", "{start}0{end}") == refusal("1000.05", "{start}5{end}")
+}
+
+test "a number with an exponent goes by its value" {
+  for (written, cents) in [("1.200e3", 120_000), ("1.200E0", 120), ("1.2500e+1", 1250)] {
+    expect read_schedule(with_rate(0, written).0).actors[0].contract.work_rate == cents
+  }
+
+  expect refusal("1000.05", "1.255e0") == `"cast[0].contract.work_rate": is out of range`
+}
