@@ -85,9 +85,10 @@ a scene that's on no day binds nothing. Once a swap is made, no scene on its two
 unavailable location or on either side of a broken order. Other trouble that was there may stay.
 
 Unknown fields, names, locations and scenes are refused, and so are a blank or doubled location, a
-scene that comes after itself, and fractions of a cent. Work or travel on an unavailable date, a
-scene that's on no day or at an unavailable location, and a broken order are warnings on the chart
-and on standard error.
+scene that comes after itself, and fractions of a cent. So is a rate that's written with more than two
+digits after its point, even zeros, since `1.200` may mean twelve hundred. A number with an exponent
+goes by its value. Work or travel on an unavailable date, a scene that's on no day or at an
+unavailable location, and a broken order are warnings on the chart and on standard error.
 
 The calendar is the dates that the chart draws, with room for the longest trip at both ends. It may
 have 1830 dates at most, counting the first and the last. A longer one usually comes from a slip in a

@@ -58,12 +58,44 @@ Dates is FromText {
 pub data Invalid { message: Text }
 
 pub fn read_schedule(source: [u8]) -> Schedule {
+  production = decode(source) catch e { fail Invalid { message: e.public_message() } }
+  schedule_for(production)
+}
+
+fn decode(source: [u8]) -> Production {
+  long_rates = find_long_rates(source)
+
   // A misspelled term would silently change the costs, so unknown fields are refused.
   production = json.decode_strict<Production>(source) catch e {
-    fail Invalid { message: e.public_message() }
+    fail long_rates.first_where(rate => rate.path == e.path) else e
   }
 
-  schedule_for(production)
+  if long_rates.first() is some(rate) { fail rate }
+  production
+}
+
+// A Rate goes by its value, so it would take 1.200, which may mean twelve hundred, for 1.20. Any
+// other fault in the file is left to the decoder.
+fn find_long_rates(source: [u8]) -> List<json.Error> {
+  given = json.parse(source) catch _ { return [] }
+
+  var errors = List<json.Error>()
+  for member in given.at("cast").as_list() else json.no_items {
+    terms = member.at("contract")
+    for rate in [terms.at("work_rate"), terms.at("wait_rate"), terms.at("travel").at("rate")] {
+      if rate.value() is :number(written) | :text(written) and has_third_place(written) {
+        errors.push(rate.error("must have at most 2 digits after the point"))
+      }
+    }
+  }
+
+  errors
+}
+
+// It's a number with no exponent, and more than two digits after its point.
+fn has_third_place(written: Str) -> Bool {
+  (_, some(places)) = written.cut('.') else return false
+  places.size > 2 and places.bytes.all(b => b.is_digit()) and json.Number.of(written) is not none
 }
 
 spec fn has_terms(contract: Contract, terms: Terms) -> Bool {
