@@ -1,4 +1,5 @@
 // These tests run the real main on a simulated machine.
+import json
 import server/scenarios {
   CommandResult, check_all_or_nothing, main_host, read_file, read_file_bytes, run_command,
   write_file,
@@ -542,5 +543,69 @@ test "a rate of 1.200 is refused, and not paid as 1.20" with scenarios {
   with_tool(() => {
     expect run_command("--list", input: three_days.replace("900", "1.200"))
       == refusal(1, `"cast[0].contract.work_rate": must have at most 2 digits after the point`)
+  })
+}
+
+// Scene 4 is after 3, which is after 2 and has no day.
+const unscheduled_link = """
+  \{"cast": [\{"name": "Ann", "contract": \{"work_rate": 900, "wait_rate": 450}}],
+  "scenes": [\{"id": "1", "cast": ["Ann"]}, \{"id": "2", "cast": []},
+    \{"id": "3", "cast": [], "after": ["2"]}, \{"id": "4", "cast": ["Ann"], "after": ["3"]}],
+  "days": [\{"date": "2027-03-01", "scenes": ["1"], "locked": true},
+    \{"date": "2027-03-02", "scenes": ["2"]}, \{"date": "2027-03-03", "scenes": ["4"]}]}
+  """
+
+fn on_no_day(ids: [Str]) -> Text {
+  ids
+    .map(id => "cast-days: warning: scene {id} isn't on any day, so the costs leave it out\n")
+    .join("")
+}
+
+test "no swap leaves a scene that's on no day without a possible date" with scenarios {
+  with_tool(() => {
+    expect run_command("--list", input: unscheduled_link)
+      == no_swap("$2,250.00", stderr: on_no_day(["3"]))
+  })
+}
+
+test "an order passes through several such scenes, and is saved as it was written" with scenarios {
+  with_tool(() => {
+    source = """
+      \{"cast": [\{"name": "Ann", "contract": \{"work_rate": 900, "wait_rate": 450}}],
+      "scenes": [\{"id": "1", "cast": ["Ann"]}, \{"id": "2", "cast": []},
+        \{"id": "3A", "cast": [], "after": ["2"]}, \{"id": "3B", "cast": [], "after": ["3A"]},
+        \{"id": "4", "cast": ["Ann"], "after": ["3B"]}, \{"id": "5", "cast": []}],
+      "days": [\{"date": "2027-03-01", "scenes": ["1"], "locked": true},
+        \{"date": "2027-03-02", "scenes": ["2"]}, \{"date": "2027-03-03", "scenes": ["5"]},
+        \{"date": "2027-03-04", "scenes": ["4"]}]}
+      """
+    expect run_command("--list --swaps 10 --revised new.json", input: source) == CommandResult {
+      stdout: """
+        Now: $2,700.00
+        1. Swap 2027-03-03 and 2027-03-04 to save $450.00
+        After: $2,250.00, saving $450.00
+
+        """,
+      stderr: on_no_day(["3A", "3B"]),
+    }
+
+    wanted = source.replace(`["5"]},`, `["4"]},`).replace(`["4"]}]`, `["5"]}]`)
+    expect read_file("new.json") is some(saved) and json.equals(saved, wanted)
+  })
+}
+
+test "a broken order through a circle of such scenes is warned of" with scenarios {
+  with_tool(() => {
+    source = """
+      \{"cast": [\{"name": "Ann", "contract": \{"work_rate": 900, "wait_rate": 450}}],
+      "scenes": [\{"id": "1", "cast": ["Ann"]}, \{"id": "2", "cast": []},
+        \{"id": "3", "cast": [], "after": ["6", "4"]}, \{"id": "4", "cast": ["Ann"], "after": ["3"]},
+        \{"id": "6", "cast": [], "after": ["3", "2"]}],
+      "days": [\{"date": "2027-03-01", "scenes": ["1"], "locked": true},
+        \{"date": "2027-03-02", "scenes": ["4"]}, \{"date": "2027-03-03", "scenes": ["2"]}]}
+      """
+    broken = "cast-days: warning: scene 4 starts before scene 2 is finished\n"
+    expect run_command("--list", input: source)
+      == no_swap("$1,800.00", stderr: on_no_day(["3", "6"]) + broken)
   })
 }
