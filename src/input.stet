@@ -190,6 +190,11 @@ fn schedule_for(production: Production) -> Schedule {
     has_just(result.days, production.days, result.first_date, scenes_of(production))
   }
 
+  // Orders pass through just the scenes that are on no day.
+  claim if succeeds {
+    are_on_no_day(result.unscheduled_scenes, result.scenes, production.days)
+  }
+
   // The calendar is no longer than it has to be, so what's far from it is judged by the right ends.
   claim if succeeds { not fits_in(production, result.days.size - 1) }
 
@@ -218,12 +223,32 @@ fn schedule_for(production: Production) -> Schedule {
     absences: absences_of(entry.unavailable, first_date),
   })
 
-  scheduled = Set.of(production.days.flat_map(entry => entry.scenes))
-  unscheduled_scenes = scenes.keys().filter(id => not scheduled.has(id))
+  unscheduled_scenes = on_no_day(scenes, production.days)
   Schedule(
     production.title, production.currency, first_date, actors, days, unscheduled_scenes, locations,
     scenes,
   )
+}
+
+spec fn are_on_no_day(ids: [Text], scenes: Map<Text, Scene>, entries: [DayEntry]) -> Bool {
+  every id: Text {
+    ids.has(id) == (scenes.has(id) and every entry in entries { not entry.scenes.has(id) })
+  }
+}
+
+fn on_no_day(scenes: Map<Text, Scene>, entries: [DayEntry]) -> List<Text> {
+  claim are_on_no_day(result, scenes, entries)
+
+  var scheduled = Set<Text>()
+  for at, entry in entries {
+    invariant every id: Text {
+      scheduled.has(id) == any done in entries[..at] { done.scenes.has(id) }
+    }
+
+    scheduled.extend(entry.scenes)
+  }
+
+  scenes.keys().filter(id => not scheduled.has(id))
 }
 
 spec fn trip_days(member: CastEntry) -> Int { member.contract.travel?.days else 0 }

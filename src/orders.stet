@@ -1,12 +1,8 @@
 // Which scenes have to be finished before which, indexed so that a swap can be judged without going
 // through the calendar or the other days' scenes.
-import ./schedule { Scene, Schedule, Shoot, is_on, lists_day }
+import ./chains { comes_after }
+import ./schedule { Schedule, Shoot, is_on, lists_day }
 import ./swap { Swap, swapped }
-
-// One scene names the other in its `after`.
-pub spec fn comes_after(scenes: Map<Text, Scene>, later: Text, earlier: Text) -> Bool {
-  scenes.get(later) is some(scene) and scene.after.has(earlier)
-}
 
 // Some of `later` is shot on a day before some of `earlier`.
 pub spec fn starts_too_soon(days: [Shoot?], later: Text, earlier: Text) -> Bool {
@@ -16,9 +12,9 @@ pub spec fn starts_too_soon(days: [Shoot?], later: Text, earlier: Text) -> Bool 
 }
 
 // No scene on this day is on either side of a broken order.
-pub spec fn is_in_order(scenes: Map<Text, Scene>, days: [Shoot?], day: Int) -> Bool {
+pub spec fn is_in_order(schedule: Schedule, days: [Shoot?], day: Int) -> Bool {
   every later: Text, earlier: Text {
-    if comes_after(scenes, later, earlier)
+    if comes_after(schedule.scenes, schedule.unscheduled_scenes, later, earlier)
         and (is_on(days, later, day) or is_on(days, earlier, day)) {
       not starts_too_soon(days, later, earlier)
     }
@@ -26,8 +22,9 @@ pub spec fn is_in_order(scenes: Map<Text, Scene>, days: [Shoot?], day: Int) -> B
 }
 
 // There's such an order, and this scene is on one side of it.
-spec fn binds(scenes: Map<Text, Scene>, id: Text, later: Text, earlier: Text) -> Bool {
-  comes_after(scenes, later, earlier) and (id == later or id == earlier)
+spec fn binds(schedule: Schedule, id: Text, later: Text, earlier: Text) -> Bool {
+  comes_after(schedule.scenes, schedule.unscheduled_scenes, later, earlier)
+    and (id == later or id == earlier)
 }
 
 data Order { later: Text, earlier: Text }
@@ -49,7 +46,7 @@ pub type Orders {
 }
   // Each order is under both of its scenes.
   claim every id: Text, later: Text, earlier: Text {
-    lists_order(@by_scene, id, later, earlier) == binds(@schedule.scenes, id, later, earlier)
+    lists_order(@by_scene, id, later, earlier) == binds(@schedule, id, later, earlier)
   }
 
   claim every id: Text, day: Int {
@@ -63,7 +60,7 @@ pub fn Orders.of(schedule: Schedule) -> Orders {
   for later, scene in schedule.scenes {
     invariant every id: Text, one: Text, other: Text {
       lists_order(by_scene, id, one, other)
-        == (not _rest.has(one) and binds(schedule.scenes, id, one, other))
+        == (not _rest.has(one) and binds(schedule, id, one, other))
     }
 
     spec before = by_scene
@@ -86,7 +83,7 @@ pub fn Orders.of(schedule: Schedule) -> Orders {
 pub fn Orders.hold_for(self, id: Text, swap: Swap) -> Bool {
   proved require swap.second < @schedule.days.size
   claim result == every later: Text, earlier: Text {
-    if binds(@schedule.scenes, id, later, earlier) {
+    if binds(@schedule, id, later, earlier) {
       not starts_too_soon(swapped(@schedule.days, swap.first, swap.second), later, earlier)
     }
   }

@@ -11,6 +11,7 @@ spec fn is_same_production(one: Schedule, other: Schedule) -> Bool {
     and one.actors == other.actors
     and one.locations == other.locations
     and identical(one.scenes, other.scenes)
+    and one.unscheduled_scenes == other.unscheduled_scenes
 }
 
 // The step is the best swap for `before`, and making it leaves `after`.

@@ -1,9 +1,10 @@
 // Trading what's shot on two days, and the rule for when that's allowed.
 part proofs/swap
 
+import ./chains { comes_after }
 import ./contract { Contract, Status }
 import ./engagement { Engagement, are_engagements_of, is_absent_on }
-import ./orders { Orders, comes_after, is_in_order, starts_too_soon }
+import ./orders { Orders, is_in_order, starts_too_soon }
 import ./schedule { Schedule, Shoot, calls_in, is_on }
 import ./status { Call, call_before, status_due }
 import ./trips { adds_clash, is_new_travel }
@@ -66,7 +67,8 @@ pub spec fn does_no_harm(given: Schedule, days: [Shoot?]) -> Bool {
 
 spec fn breaks_no_order(given: Schedule, days: [Shoot?]) -> Bool {
   every later: Text, earlier: Text {
-    if comes_after(given.scenes, later, earlier) and starts_too_soon(days, later, earlier) {
+    if comes_after(given.scenes, given.unscheduled_scenes, later, earlier)
+        and starts_too_soon(days, later, earlier) {
       starts_too_soon(given.days, later, earlier)
     }
   }
@@ -97,8 +99,8 @@ pub spec fn may_swap(schedule: Schedule, first: Int, second: Int) -> Bool {
   0 <= first < second < schedule.days.size
     and may_move(schedule, first, second)
     and may_move(schedule, second, first)
-    and is_in_order(schedule.scenes, swapped(schedule.days, first, second), first)
-    and is_in_order(schedule.scenes, swapped(schedule.days, first, second), second)
+    and is_in_order(schedule, swapped(schedule.days, first, second), first)
+    and is_in_order(schedule, swapped(schedule.days, first, second), second)
 }
 
 spec fn may_move(schedule: Schedule, source: Int, target: Int) -> Bool {
@@ -169,7 +171,7 @@ fn Swap.keeps_order(self, schedule: Schedule, orders: Orders, source: Size) -> B
     @second < schedule.days.size,
     source == @first or source == @second
   claim result
-    == is_in_order(schedule.scenes, swapped(schedule.days, @first, @second), @destination(source))
+    == is_in_order(schedule, swapped(schedule.days, @first, @second), @destination(source))
 
   shoot = schedule.days[source] else return true
   shoot.scenes.all(id => orders.hold_for(id, self))

@@ -115,8 +115,17 @@ class Production:
         self.shoots = {date(day["date"]): Shoot(day, scene_casts) for day in days}
         scheduled = {scene for day in days for scene in day["scenes"]}
         self.unscheduled = [scene for scene in scene_casts if scene not in scheduled]
+        self.orders = [(scene, named) for scene in self.after if scene in scheduled for named in self.comes_after(scene)]
         room = max((actor.trip for actor in self.actors), default=0) * DAY
         self.calendar = dates_through(min(self.shoots) - room, max(self.shoots) + room)
+
+    def comes_after(self, scene):
+        """Lists the scenes that it names, and then those that it reaches through scenes on no day."""
+        reached = set(self.after[scene])
+        while more := {named for link in self.unscheduled if link in reached for named in self.after.get(link, [])} - reached:
+            reached |= more
+        chained = sorted(reached - {scene}, key=self.scenes.index)
+        return list(dict.fromkeys(self.after[scene] + chained))
 
     def swapped(self, first, second):
         return self.shoots | {first: self.shoots[second], second: self.shoots[first]}
@@ -134,15 +143,14 @@ class Production:
         ]
 
     def broken_orders(self, shoots):
-        """Pairs each scene with each that it should come after and doesn't, as they're written."""
+        """Pairs each scene with each that it should come after and doesn't."""
         dates = collections.defaultdict(list)
         for day, shoot in shoots.items():
             for scene in shoot.scenes:
                 dates[scene].append(day)
         return [
             (scene, named)
-            for scene, after in self.after.items()
-            for named in dict.fromkeys(after)
+            for scene, named in self.orders
             if dates[scene] and dates[named] and min(dates[scene]) < max(dates[named])
         ]
 
