@@ -18,6 +18,7 @@
 12. The swaps' savings add up, to the cent, to the difference between the given and revised schedules' totals.
 13. On the same days, no actor costs more with `cheapest_gaps` than without it.
 14. A refused run changes no file.
+15. No swap breaks an order that held, whether it's written or passes through scenes that are on no day.
 
 ## Other rules
 - A gap is the calendar days strictly between two working days. Days off count, and so do the days that a released actor would spend traveling.
@@ -37,6 +38,7 @@
 - A production is refused if all its rates, paid on every day of the calendar, would come to 2^63 cents or more.
 - Of swaps that save the same, the one with the earliest first day is suggested, and then the earliest second day. One that saves nothing is never suggested.
 - An `after` names scenes by their exact ids. Orders that form a circle aren't refused, since one date can satisfy them all.
+- A scene's warnings for orders through scenes on no day follow those for its written orders, in the order of the scenes list. No pair is named twice.
 - A scene that's on no day is still refused for an unknown location or order.
 - A warning spells a location as the locations list does.
 - A scene that's on both days of a swap counts as on its two days, so its broken order or shut location rules the swap out.
@@ -44,7 +46,7 @@
 - A date is tinted if its list of scenes ends up different, even if only in their order. One that gets its own scenes back isn't.
 - Where there's no swap, the explanation mentions locations and order only if some scene has a `location` or names a scene in `after`.
 - `--swaps` takes up to 2^63 − 1.
-- The revised schedule is indented JSON with the given fields, in the given order, and numbers as they were written.
+- The revised schedule is indented JSON with the given fields, in the given order, and numbers and each `after` as they were written.
 - An `-o` is refused for naming a schedule only if nothing else is refused, and before any warning. That file may be in UTF-8, or in UTF-16 with its byte-order mark, and white space is Unicode's.
 - The revised schedule is saved first, then the chart, and then the list is printed. The first that fails ends the run with exit 3.
 - The list shows a control character or a direction mark in the currency as U+FFFD.

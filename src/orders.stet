@@ -1,6 +1,7 @@
 // Which scenes have to be finished before which, indexed so that a swap can be judged without going
 // through the calendar or the other days' scenes.
-import ./chains { comes_after }
+import bitset { BitSet }
+import ./chains { Chains, comes_after }
 import ./schedule { Schedule, Shoot, is_on, lists_day }
 import ./swap { Swap, swapped }
 
@@ -27,28 +28,13 @@ spec fn binds(schedule: Schedule, id: Text, later: Text, earlier: Text) -> Bool 
     and (id == later or id == earlier)
 }
 
-data Order { later: Text, earlier: Text }
-
-spec fn lists_order(
-  by_scene: Map<Text, List<Order>>,
-  id: Text,
-  later: Text,
-  earlier: Text,
-) -> Bool {
-  by_scene.get(id) is some(orders)
-    and any order in orders { order.later == later and order.earlier == earlier }
-}
-
+// There may be an order for each pair of scenes, so it keeps just the days that they're on.
 pub type Orders {
-  by_scene: Map<Text, List<Order>>,
   scene_days: Map<Text, List<Size>>,
+  earlier_days: Map<Text, BitSet>,  // those of the scenes that each one comes after
+  later_days: Map<Text, BitSet>,    // those of the scenes that come after each one
   pub readonly schedule: ProofOnly<Schedule>,
 }
-  // Each order is under both of its scenes.
-  claim every id: Text, later: Text, earlier: Text {
-    lists_order(@by_scene, id, later, earlier) == binds(@schedule, id, later, earlier)
-  }
-
   claim every id: Text, day: Int {
     lists_day(@scene_days, id, day) == is_on(@schedule.days, id, day)
   }
@@ -56,27 +42,23 @@ pub type Orders {
 pub fn Orders.of(schedule: Schedule) -> Orders {
   claim identical(result.schedule, schedule)
 
-  var by_scene = Map<Text, List<Order>>()
-  for later, scene in schedule.scenes {
-    invariant every id: Text, one: Text, other: Text {
-      lists_order(by_scene, id, one, other)
-        == (not _rest.has(one) and binds(schedule, id, one, other))
-    }
-
-    spec before = by_scene
-    for at, earlier in scene.after {
-      invariant every id: Text, one: Text, other: Text {
-        lists_order(by_scene, id, one, other)
-          == (lists_order(before, id, one, other)
-            or (one == later and scene.after[..at].has(other) and (id == one or id == other)))
-      }
-
-      by_scene.get_or_insert(later, []).push(Order { later, earlier })
-      by_scene.get_or_insert(earlier, []).push(Order { later, earlier })
+  chains = Chains.of(schedule)
+  scene_days = schedule.scene_days()
+  var earlier_days = Map<Text, BitSet>(), later_days = Map<Text, BitSet>()
+  for later, starts in scene_days {
+    for earlier in chains.earlier_scenes(schedule, later) {
+      ends = scene_days.get(earlier) else continue
+      add_days(edit earlier_days, later, ends)
+      add_days(edit later_days, earlier, starts)
     }
   }
 
-  Orders { by_scene, scene_days: schedule.scene_days(), schedule: proof_only(schedule) }
+  Orders { scene_days, earlier_days, later_days, schedule: proof_only(schedule) }
+}
+
+fn add_days(edit by_scene: Map<Text, BitSet>, id: Text, days: [Size]) {
+  edit known = by_scene.get_or_insert(id, BitSet.new())
+  for day in days { known.add(day) }
 }
 
 // Once the swap is made, this scene is on neither side of a broken order.
@@ -88,33 +70,22 @@ pub fn Orders.hold_for(self, id: Text, swap: Swap) -> Bool {
     }
   }
 
-  orders = @by_scene.get(id) else return true
-  not orders.any(order => @is_broken(order.later, order.earlier, swap))
+  days = swap.destinations(@scene_days.get(id) else return true)
+  is_early =
+    @earlier_days.get(id) is some(ends) and is_any_before(days, swap.destinations(ends.list()))
+  is_late =
+    @later_days.get(id) is some(starts) and is_any_before(swap.destinations(starts.list()), days)
+  not is_early and not is_late
 }
 
-spec fn days_after(days: [Shoot?], swap: Swap?) -> [Shoot?] {
-  require (swap?.second else -1) < days.size
+pub fn Orders.is_broken(self, later: Text, earlier: Text) -> Bool {
+  claim result == starts_too_soon(@schedule.days, later, earlier)
 
-  if swap is some(made) { swapped(days, made.first, made.second) } else { days }
+  @scene_days.get(later) is some(starts)
+    and @scene_days.get(earlier) is some(ends)
+    and is_any_before(starts, ends)
 }
 
-// Judges the days as they'd be after `swap`, if there's one.
-pub fn Orders.is_broken(self, later: Text, earlier: Text, swap: Swap? = none) -> Bool {
-  proved require (swap?.second else -1) < @schedule.days.size
-  claim result == starts_too_soon(days_after(@schedule.days, swap), later, earlier)
-
-  @days_of(later, swap).min() is some(start)
-    and @days_of(earlier, swap).max() is some(end)
-    and start < end
-}
-
-fn Orders.days_of(self, id: Text, swap: Swap?) -> List<Size> {
-  proved require (swap?.second else -1) < @schedule.days.size
-  claim every day in result { is_on(days_after(@schedule.days, swap), id, day) }
-  claim every day in 0..@schedule.days.size {
-    if is_on(days_after(@schedule.days, swap), id, day) { result.has(day) }
-  }
-
-  days = @scene_days.get(id) else return []
-  days.map(day => swap?.destination(day) else day)
+fn is_any_before(starts: [Size], ends: [Size]) -> Bool {
+  starts.min() is some(start) and ends.max() is some(end) and start < end
 }

@@ -1,4 +1,5 @@
 // Finds what's wrong with a schedule that can still be drawn and costed.
+import ./chains { Chains }
 import ./orders { Orders }
 import ./schedule { Absence, Schedule }
 
@@ -39,10 +40,11 @@ pub fn find(schedule: Schedule) -> List<Text> {
 
 fn scene_warnings(schedule: Schedule) -> List<Text> {
   scene_days = schedule.scene_days()
+  chains = Chains.of(schedule)
   orders = Orders.of(schedule)
 
   var warnings = List<Text>()
-  for id, scene in schedule.scenes {
+  for id, _ in schedule.scenes {
     days = scene_days.get(id) else continue
     if schedule.location_of(id) is some(place) {
       for day in days.filter(day => place.is_unavailable(day)) {
@@ -50,8 +52,8 @@ fn scene_warnings(schedule: Schedule) -> List<Text> {
       }
     }
 
-    for earlier in Set.of(scene.after) {
-      if not orders.is_broken(id, earlier) { continue }
+    broken = chains.earlier_scenes(schedule, id).filter(earlier => orders.is_broken(id, earlier))
+    for earlier in Set.of(broken) {
       warnings.push("scene {id} starts before scene {earlier} is finished")
     }
   }

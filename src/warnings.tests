@@ -62,3 +62,17 @@ test "the scenes' warnings follow the actors', and the locations' far-off entrie
     "Café is unavailable on 2028-03-01 and 1 more, which are far from the shoot",
   ]
 }
+
+test "orders through scenes on no day follow the written ones, as the scenes are listed, once each" {
+  source = """
+    \{"cast": [], "scenes": [\{"id": "c", "cast": []}, \{"id": "a", "cast": []},
+      \{"id": "b", "cast": [], "after": ["e"]}, \{"id": "d", "cast": []}, \{"id": "e", "cast": []},
+      \{"id": "1", "cast": [], "after": ["x", "d", "y"]},
+      \{"id": "x", "cast": [], "after": ["b", "d", "1", "y"]},
+      \{"id": "y", "cast": [], "after": ["a", "b", "c", "x"]}],
+    "days": [\{"date": "2027-03-01", "scenes": ["1"]},
+      \{"date": "2027-03-02", "scenes": ["a", "b", "c", "d", "e", "1"]}]}
+    """
+  expect warnings_for(source)[2..]
+    == ["d", "c", "a", "b"].map(id => "scene 1 starts before scene {id} is finished")[..]
+}

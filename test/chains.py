@@ -3,7 +3,9 @@
 import collections
 import datetime
 import json
+import os
 import random
+import subprocess
 import sys
 
 sys.dont_write_bytecode = True
@@ -65,3 +67,13 @@ for seed in range(600):
     )
 
 assert min(seen.values()) >= 10, seen
+
+# Each of 100,000 scenes on no day comes after the two before it, so there are countless chains.
+ids = [str(n) for n in range(100_002)]
+ladder = {
+    "cast": [],
+    "scenes": [{"id": id, "cast": [], "after": ids[max(n - 2, 0) : n]} for n, id in enumerate(ids)],
+    "days": [{"date": "2027-03-01", "scenes": [ids[-1]]}, {"date": "2027-03-02", "scenes": [ids[0]]}],
+}
+run = subprocess.run([os.environ["PROGRAM"], "--list"], input=json.dumps(ladder), capture_output=True, text=True, check=True)
+assert run.stderr.splitlines()[100_000:] == ["cast-days: warning: scene 100001 starts before scene 0 is finished"]

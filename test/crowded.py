@@ -54,6 +54,14 @@ def in_story_order(days, per_day):
     }
 
 
+def with_unscheduled_link(source):
+    """Each scene in the second half comes after all of the first, by way of one that's on no day."""
+    half = len(source["scenes"]) // 2
+    early, late = source["scenes"][:half], source["scenes"][half:]
+    link = {"id": "link", "cast": [], "after": [scene["id"] for scene in early]}
+    return source | {"scenes": early + [scene | {"after": scene["after"] + ["link"]} for scene in late] + [link]}
+
+
 def compare(what, source):
     """With every day locked there's as much to price and to draw, but no absence or order to look at."""
     locked = seconds(source | {"days": [day | {"locked": True} for day in source["days"]]})
@@ -76,4 +84,5 @@ slow = []
 for (calls, is_called), (absences, dates) in itertools.product(CALLS.items(), ABSENCES.items()):
     check(f"regulars {calls}, with {absences}", [actor(f"Regular {n}", dates) for n in range(CAST)], is_called)
 compare("scenes in story order", in_story_order(500, 8))
+compare("two halves in order", with_unscheduled_link(in_story_order(500, 8)))
 assert not slow, "\n".join(slow)
