@@ -5,6 +5,10 @@ import ./chains { Chains, comes_after }
 import ./schedule { Schedule, Shoot, is_on, lists_day }
 import ./swap { Swap, swapped }
 
+spec fn is_order(schedule: Schedule, later: Text, earlier: Text) -> Bool {
+  comes_after(schedule.scenes, schedule.unscheduled_scenes, later, earlier)
+}
+
 // Some of `later` is shot on a day before some of `earlier`.
 pub spec fn starts_too_soon(days: [Shoot?], later: Text, earlier: Text) -> Bool {
   any start in 0..days.size, end in 0..days.size {
@@ -15,7 +19,7 @@ pub spec fn starts_too_soon(days: [Shoot?], later: Text, earlier: Text) -> Bool 
 // No scene on this day is on either side of a broken order.
 pub spec fn is_in_order(schedule: Schedule, days: [Shoot?], day: Int) -> Bool {
   every later: Text, earlier: Text {
-    if comes_after(schedule.scenes, schedule.unscheduled_scenes, later, earlier)
+    if is_order(schedule, later, earlier)
         and (is_on(days, later, day) or is_on(days, earlier, day)) {
       not starts_too_soon(days, later, earlier)
     }
@@ -24,8 +28,7 @@ pub spec fn is_in_order(schedule: Schedule, days: [Shoot?], day: Int) -> Bool {
 
 // There's such an order, and this scene is on one side of it.
 spec fn binds(schedule: Schedule, id: Text, later: Text, earlier: Text) -> Bool {
-  comes_after(schedule.scenes, schedule.unscheduled_scenes, later, earlier)
-    and (id == later or id == earlier)
+  is_order(schedule, later, earlier) and (id == later or id == earlier)
 }
 
 // There may be an order for each pair of scenes, so it keeps just the days that they're on.
@@ -39,6 +42,26 @@ pub type Orders {
     lists_day(@scene_days, id, day) == is_on(@schedule.days, id, day)
   }
 
+  claim every id: Text, day: Int {
+    if @scene_days.has(id) {
+      has_day(@earlier_days, id, day) == any earlier: Text {
+        is_order(@schedule, id, earlier) and is_on(@schedule.days, earlier, day)
+      }
+    }
+  }
+
+  claim every id: Text, day: Int {
+    if @scene_days.has(id) {
+      has_day(@later_days, id, day) == any later: Text {
+        is_order(@schedule, later, id) and is_on(@schedule.days, later, day)
+      }
+    }
+  }
+
+spec fn has_day(by_scene: Map<Text, BitSet>, id: Text, day: Int) -> Bool {
+  by_scene.get(id) is some(days) and days.has(day)
+}
+
 pub fn Orders.of(schedule: Schedule) -> Orders {
   claim identical(result.schedule, schedule)
 
@@ -46,7 +69,41 @@ pub fn Orders.of(schedule: Schedule) -> Orders {
   scene_days = schedule.scene_days()
   var earlier_days = Map<Text, BitSet>(), later_days = Map<Text, BitSet>()
   for later, starts in scene_days {
-    for earlier in chains.earlier_scenes(schedule, later) {
+    invariant every id: Text, day: Int {
+      has_day(earlier_days, id, day)
+        == (scene_days.has(id) and not _rest.has(id) and any earlier: Text {
+          is_order(schedule, id, earlier) and is_on(schedule.days, earlier, day)
+        })
+    }
+
+    invariant every id: Text, day: Int {
+      has_day(later_days, id, day)
+        == (scene_days.has(id) and any other: Text {
+          not _rest.has(other)
+            and is_order(schedule, other, id)
+            and is_on(schedule.days, other, day)
+        })
+    }
+
+    spec old_earlier = earlier_days
+    spec old_later = later_days
+    earlier_scenes = chains.earlier_scenes(schedule, later)
+    for at, earlier in earlier_scenes {
+      invariant every id: Text, day: Int {
+        has_day(earlier_days, id, day)
+          == (has_day(old_earlier, id, day)
+            or (id == later
+              and any done in earlier_scenes[..at] { is_on(schedule.days, done, day) }))
+      }
+
+      invariant every id: Text, day: Int {
+        has_day(later_days, id, day)
+          == (has_day(old_later, id, day)
+            or (scene_days.has(id)
+              and earlier_scenes[..at].has(id)
+              and is_on(schedule.days, later, day)))
+      }
+
       ends = scene_days.get(earlier) else continue
       add_days(edit earlier_days, later, ends)
       add_days(edit later_days, earlier, starts)
@@ -57,6 +114,11 @@ pub fn Orders.of(schedule: Schedule) -> Orders {
 }
 
 fn add_days(edit by_scene: Map<Text, BitSet>, id: Text, days: [Size]) {
+  claim every other: Text, day: Int {
+    has_day(by_scene, other, day)
+      == (has_day(old by_scene, other, day) or (other == id and any each in days { each == day }))
+  }
+
   edit known = by_scene.get_or_insert(id, BitSet.new())
   for day in days { known.add(day) }
 }
@@ -71,21 +133,62 @@ pub fn Orders.hold_for(self, id: Text, swap: Swap) -> Bool {
   }
 
   days = swap.destinations(@scene_days.get(id) else return true)
-  is_early =
-    @earlier_days.get(id) is some(ends) and is_any_before(days, swap.destinations(ends.list()))
-  is_late =
-    @later_days.get(id) is some(starts) and is_any_before(swap.destinations(starts.list()), days)
-  not is_early and not is_late
+  ends = swap.destinations(days_under(@earlier_days, id))
+  starts = swap.destinations(days_under(@later_days, id))
+
+  spec after = swapped(@schedule.days, swap.first, swap.second)
+  prove every scene: Text, day: Size {
+    is_on(after, scene, day) == is_on(@schedule.days, scene, swap.destination(day))
+  }
+
+  prove every day: Size { days.has(day) == is_on(after, id, day) }
+  prove every day: Size {
+    ends.has(day) == any earlier: Text {
+      is_order(@schedule, id, earlier) and is_on(after, earlier, day)
+    }
+  }
+
+  prove every day: Size {
+    starts.has(day)
+      == any later: Text { is_order(@schedule, later, id) and is_on(after, later, day) }
+  }
+
+  prove is_any_before(days, ends) == any earlier: Text {
+    is_order(@schedule, id, earlier) and starts_too_soon(after, id, earlier)
+  }
+
+  prove is_any_before(starts, days) == any later: Text {
+    is_order(@schedule, later, id) and starts_too_soon(after, later, id)
+  }
+
+  not is_any_before(days, ends) and not is_any_before(starts, days)
+}
+
+fn days_under(by_scene: Map<Text, BitSet>, id: Text) -> List<Size> {
+  claim every day: Size { result.has(day) == has_day(by_scene, id, day) }
+
+  days = by_scene.get(id) else return []
+  days.list()
 }
 
 pub fn Orders.is_broken(self, later: Text, earlier: Text) -> Bool {
   claim result == starts_too_soon(@schedule.days, later, earlier)
 
-  @scene_days.get(later) is some(starts)
-    and @scene_days.get(earlier) is some(ends)
-    and is_any_before(starts, ends)
+  starts = @scene_days.get(later) else return false
+  ends = @scene_days.get(earlier) else return false
+  prove every start in starts {
+    lists_day(@scene_days, later, start) and is_on(@schedule.days, later, start)
+  }
+
+  prove every end in ends {
+    lists_day(@scene_days, earlier, end) and is_on(@schedule.days, earlier, end)
+  }
+
+  is_any_before(starts, ends)
 }
 
 fn is_any_before(starts: [Size], ends: [Size]) -> Bool {
+  claim result == any start in starts, end in ends { start < end }
+
   starts.min() is some(start) and ends.max() is some(end) and start < end
 }

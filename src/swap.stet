@@ -22,7 +22,11 @@ pub fn Swap.destination(self, day: Size) -> Size {
   if day == @first { @second } else if day == @second { @first } else { day }
 }
 
-pub fn Swap.destinations(self, days: [Size]) -> List<Size> { days.map(day => @destination(day)) }
+pub fn Swap.destinations(self, days: [Size]) -> List<Size> {
+  claim every day: Size { result.has(day) == days.has(@destination(day)) }
+
+  days.map(day => @destination(day))
+}
 
 pub fn Swap.applied_to(self, schedule: Schedule) -> Schedule {
   claim result.actors == schedule.actors and result.days == swapped(schedule.days, @first, @second)
