@@ -16,6 +16,36 @@ function contrast(...colors) {
   return Math.max(...levels) / Math.min(...levels);
 }
 
+// Each character that's drawn, in the order that it's written, with where it is across the line.
+const glyphs = text => [...text.textContent.matchAll(/[^\p{Cc}\p{Cf}\p{Zp}]/gu)].map(match => {
+  const { x, width } = text.getExtentOfChar(match.index);
+  return { char: match[0], middle: x + width / 2 };
+});
+const written = glyphs => glyphs.map(glyph => glyph.char).join("");
+const asSeen = glyphs => written(glyphs.toSorted((a, b) => a.middle - b.middle));
+
+function drawnAlone(chart, words) {
+  const text = chart.querySelector(".small").cloneNode();
+  text.textContent = words;
+  chart.querySelector("svg").append(text);
+  const drawn = glyphs(text);
+  text.remove();
+  return drawn;
+}
+
+// From left to right, a line has to be as it's written, but with each id as it is under its date.
+function* misreadLines(chart) {
+  const ids = JSON.parse(chart.dataset.ids).map(id => drawnAlone(chart, id));
+  const seen = new Map(ids.map(id => [written(id), asSeen(id)]));
+  for (const line of chart.querySelectorAll(".summary, .shoots title")) {
+    const drawn = line.matches("title") ? drawnAlone(chart, line.textContent) : glyphs(line);
+    const due = written(drawn).replace(/(?<=scenes? |, )\S+?(?=, |\) and |\) to |\.?$)/gu, id => seen.get(id) ?? id);
+    if (asSeen(drawn) != due) yield [line, `reads as ${ascii(asSeen(drawn))}`];
+  }
+}
+
+const ascii = text => text.replace(/[^ -~]/gu, char => `<${char.codePointAt(0).toString(16)}>`);
+
 function* faultsOf(chart) {
   const all = selector => [...chart.querySelectorAll(selector)];
   const texts = all("text").filter(text => text.textContent);
@@ -46,6 +76,6 @@ function* faultsOf(chart) {
 
 const charts = [...document.querySelectorAll("div")];
 const faults = charts.flatMap(chart =>
-  [...faultsOf(chart)].map(([element, fault]) => `${chart.id}: "${element.textContent.slice(0, 20)}" ${fault}`)
+  [...(chart.dataset.ids ? misreadLines : faultsOf)(chart)].map(([element, fault]) => `${chart.id}: "${element.textContent.slice(0, 20)}" ${fault}`)
 );
 document.body.textContent = JSON.stringify([charts.length, faults]);

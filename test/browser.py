@@ -37,6 +37,15 @@ def production(word, currency="$", rate=100):
     }
 
 
+def with_ids(ids):
+    """Shares the ids out among the days of a production that has a plan of three swaps."""
+    source = json.loads((TOP / "test/data/seven-days.json").read_text())
+    source["scenes"] += [{"id": id, "cast": []} for id in ids]
+    for n, day in enumerate(source["days"]):
+        day["scenes"] = ids[n % len(ids) :] + ids[: n % len(ids)] + day["scenes"]
+    return source
+
+
 def skip(reason):
     pathlib.Path(os.environ["SKIP_FILE"]).write_text(reason)
     sys.exit()
@@ -56,10 +65,16 @@ for currency in ["", "£", "₩", "CHF ", "МКД ", "MWK "]:
 # These have a plan of several swaps, with the scenes drawn again below it.
 plans = {"the example's plan": sources["the example"]}
 plans["a plan in Ж"] = json.loads((TOP / "test/data/seven-days.json").read_text().replace('"2"', '"' + "Ж" * 60 + '"'))
+
+# These are checked for how their lists of scenes read, with one swap and with several.
+id_lists = {"Hebrew": ["7\u05d0", "8"], "Arabic": ["7\u0623", "8"]}
+ids_of = {f"{plan} with {name} ids": ids for name, ids in id_lists.items() for plan in ("a swap", "a plan")}
+sources |= {name: with_ids(ids) for name, ids in ids_of.items()}
+plans |= {name: sources[name] for name in ids_of if name.startswith("a plan")}
 sources |= plans
 
 charts = [
-    f'<div id="{html.escape(name)}">'
+    f'<div id="{html.escape(name)}" data-ids="{html.escape(json.dumps(ids_of[name])) if name in ids_of else ""}">'
     + subprocess.run([os.environ["PROGRAM"]] + ["--swaps", "9"] * (name in plans), input=json.dumps(source), capture_output=True, encoding="utf-8", check=True).stdout
     + "</div>"
     for name, source in sources.items()
