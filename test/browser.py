@@ -1,13 +1,16 @@
 #!/usr/bin/env python3
 """Has Chromium draw some charts, and checks that their text fits and can be read."""
+import collections
 import html
 import json
 import os
 import pathlib
+import random
 import re
 import shutil
 import subprocess
 import sys
+import unicodedata
 
 TOP = pathlib.Path(__file__).resolve().parent.parent
 ALPHABETS = [
@@ -17,6 +20,7 @@ ALPHABETS = [
     "АДЖМФШЩЫЮЉаджмфшщыюљ",
     "—…£€¥₩₨🎬",
 ]
+DIRECTION_MARKS = "\u061c\u200e\u200f\u202a\u202b\u202c\u202d\u202e\u2066\u2067\u2068\u2069\u2029\x85"
 
 
 def production(word, currency="$", rate=100):
@@ -46,6 +50,23 @@ def with_ids(ids):
     return source
 
 
+def mixed_ids(rng, marks):
+    """Mixes both directions with digits, brackets and `marks`. The ids differ in what can be seen."""
+    pieces = [*"7 8 A \u05d0 \u05d1 \u0623 \u0628 \u0667 \u0668 \u06f9 - / ! $ ( ) [ ]".split(), *marks]
+    ids = ["".join(rng.choices(pieces, k=rng.randint(1, 5))) for _ in range(12)]
+    by_looks = {"".join(char for char in id if char not in marks): id for id in ids}
+    return [id for looks, id in by_looks.items() if looks not in "1234567"]
+
+
+def right_to_left_letters():
+    """Returns the first and the last letter or digit of each script that's written from the right."""
+    scripts = collections.defaultdict(list)
+    for char in map(chr, range(sys.maxunicode + 1)):
+        if unicodedata.bidirectional(char) in ("R", "AL", "AN") and unicodedata.category(char)[0] in "LN":
+            scripts[unicodedata.name(char).split()[0], ord(char) >> 12].append(char)
+    return [char for chars in scripts.values() for char in dict.fromkeys([chars[0], chars[-1]])]
+
+
 def skip(reason):
     pathlib.Path(os.environ["SKIP_FILE"]).write_text(reason)
     sys.exit()
@@ -68,6 +89,9 @@ plans["a plan in Ж"] = json.loads((TOP / "test/data/seven-days.json").read_text
 
 # These are checked for how their lists of scenes read, with one swap and with several.
 id_lists = {"Hebrew": ["7\u05d0", "8"], "Arabic": ["7\u0623", "8"]}
+id_lists["every script's"] = [id for n, char in enumerate(right_to_left_letters(), 10) for id in (f"{n}{char}", f"{char}{n}", str(n))]
+for seed in range(40):
+    id_lists[f"seed {seed}'s"] = mixed_ids(random.Random(seed), DIRECTION_MARKS if seed % 2 else "")
 ids_of = {f"{plan} with {name} ids": ids for name, ids in id_lists.items() for plan in ("a swap", "a plan")}
 sources |= {name: with_ids(ids) for name, ids in ids_of.items()}
 plans |= {name: sources[name] for name in ids_of if name.startswith("a plan")}
