@@ -30,6 +30,7 @@
 - An actor who is in several of a day's scenes is paid for that day once.
 - `release_gap` and `travel.days` are refused if they're 0. For no travel, leave `travel` out.
 - A scene id that's wider than its day is cut short, and a day with more than six scenes shows five and a count. Pointing at the day lists them in full.
+- Wherever the chart lists scenes, the ids run from left to right, and each reads as it does under its date. In the SVG's text, an id with right-to-left letters or direction marks is between U+2066 and U+2069.
 - The calendar begins and ends with room for the longest trip in any contract, even that of an actor who is in no scene.
 - A calendar that's too long is refused at once, before names and scenes are matched. Travel days that would take it outside the years 0000 to 9999 have a refusal of their own.
 - Warnings come in this order: actors' clashes, scenes that are on no day, actors' far-off entries, each scene's location and orders, and locations' far-off entries.

@@ -171,4 +171,5 @@ whole plan for 120 days and 80 actors takes a second, and one for 260 days and 1
 
 Where Chromium and Liberation Sans are installed, another script checks that Latin, Greek and
 Cyrillic text fits its space, and that the bars' colors differ and their captions stand out. Widths
-are estimated, so text in another script or font may not fit.
+are estimated, so text in another script or font may not fit. It also checks, as they're drawn, that
+lists of scenes read in order when their ids are in Hebrew, Arabic or another right-to-left script.
