@@ -609,3 +609,28 @@ test "a broken order through a circle of such scenes is warned of" with scenario
       == no_swap("$1,800.00", stderr: on_no_day(["3", "6"]) + broken)
   })
 }
+
+test "Turkish names are matched in capitals, and two that differ only by a dot are doubled"
+    with scenarios {
+  with_tool(() => {
+    source = """
+      \{"cast": [\{"name": "Ayşe Yılmaz", "contract": \{"work_rate": 900, "wait_rate": 450}},
+        \{"name": "İpek", "contract": \{"work_rate": 600, "wait_rate": 300}}],
+      "locations": [\{"name": "Işıklar", "unavailable": ["2027-03-02"]}],
+      "scenes": [\{"id": "1", "cast": ["AYŞE YILMAZ", "ipek"]}, \{"id": "2", "cast": []},
+        \{"id": "3", "cast": ["Ayşe Yılmaz"], "location": "IŞIKLAR"}],
+      "days": [\{"date": "2027-03-01", "scenes": ["1"], "locked": true},
+        \{"date": "2027-03-02", "scenes": ["2"]}, \{"date": "2027-03-03", "scenes": ["3"]}]}
+      """
+    expect run_command("--list", input: source) == no_swap("$2,850.00")
+    chart = run_command("", input: source).stdout
+    expect chart.contains(">Ayşe Yılmaz<") and chart.contains(">İpek<")
+
+    doubled = """
+      \{"cast": [\{"name": "Sıla", "contract": \{"work_rate": 900, "wait_rate": 450}},
+        \{"name": "Sila", "contract": \{"work_rate": 900, "wait_rate": 450}}],
+      "scenes": [\{"id": "1", "cast": ["SILA"]}], "days": [\{"date": "2027-03-01", "scenes": ["1"]}]}
+      """
+    expect run_command("--list", input: doubled) == refusal(1, `"Sila" is in the cast twice`)
+  })
+}
