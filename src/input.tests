@@ -167,3 +167,49 @@ test "a number with an exponent goes by its value" {
 
   expect refusal("1000.05", "1.255e0") == `"cast[0].contract.work_rate": is out of range`
 }
+
+// Each list has the ways to type one letter.
+const letters: List<List<Text>> = [
+  ["i", "I", "ı", "İ", "I\u{307}", "i\u{307}", "ı\u{307}"],
+  ["í", "Í", "I\u{301}", "ı\u{301}", "İ\u{301}"],
+  ["ị", "Ị", "ı\u{323}", "İ\u{323}", "I\u{323}\u{307}"],
+  ["í\u{307}"],
+  ["î", "Î", "i\u{302}"],
+  ["z", "Z"],
+  ["ż", "Ż", "z\u{307}"],
+  ["ş", "Ş", "S\u{327}"],
+  ["s", "S"],
+]
+
+test "two names are one actor or location just when they have the same letters" {
+  (one, other) = (each(0..letters.size), each(0..letters.size))
+  before = each("", "Ali")
+  listed = "{before}{letters[one][each(0..letters[one].size)]}k"
+  named = "{before}{letters[other][each(0..letters[other].size)]}k"
+
+  actor = sample.replace(`"name": "Bo"`, "\"name\": \"{listed}\"")
+  place = pier.replace("The pier", listed)
+  outcomes = [
+    refusal(`["Bo",`, "[\"{named}\",", actor),
+    refusal(" the PIER", named, place),
+    refusal("Zoë", named, actor.replace("ZOË", "Zoë").replace(`"Bo"`, "\"{listed}\"")),
+    refusal("Café", named, place.replace(`CAFE\u0301`, named).replace(" the PIER", listed)),
+  ]
+
+  expect outcomes
+    == if one == other {
+      [
+        "accepted",
+        "accepted",
+        "\"{listed}\" is in the cast twice",
+        "\"{listed}\" is in the locations twice",
+      ]
+    } else {
+      [
+        "scene 2A needs \"{named}\", who isn't in the cast",
+        "scene 4 is at \"{named}\", which isn't in the locations",
+        "accepted",
+        "accepted",
+      ]
+    }
+}

@@ -3,6 +3,7 @@ import collections
 import copy
 import datetime
 import itertools
+import re
 from decimal import Decimal
 
 DAY = datetime.timedelta(1)
@@ -20,12 +21,16 @@ def cents(amount):
     return int(Decimal(str(amount)) * 100)
 
 
+def key_of(name):
+    return re.sub("I\u0307|[Iİı]", "i", name).lower()
+
+
 class Resource:
     """An actor or a location."""
 
     def __init__(self, entry):
         self.name = entry["name"]
-        self.key = self.name.lower()
+        self.key = key_of(self.name)
         spans = [span.split("/") for span in entry.get("unavailable", [])]
         self.diary = [(date(span[0]), date(span[-1])) for span in spans]
         self.absent = {day for first, last in self.diary for day in dates_through(first, last)}
@@ -98,7 +103,7 @@ class Shoot:
     def __init__(self, entry, scene_casts):
         self.scenes = entry["scenes"]
         self.is_locked = entry.get("locked", False)
-        self.cast = {name.lower() for scene in self.scenes for name in scene_casts[scene]}
+        self.cast = {key_of(name) for scene in self.scenes for name in scene_casts[scene]}
 
 
 class Production:
@@ -110,7 +115,7 @@ class Production:
         self.locations = [Resource(entry) for entry in source.get("locations", [])]
         by_key = {location.key: location for location in self.locations}
         self.scenes = list(scene_casts)
-        self.location_of = {each["id"]: by_key[each["location"].lower()] for each in source["scenes"] if "location" in each}
+        self.location_of = {each["id"]: by_key[key_of(each["location"])] for each in source["scenes"] if "location" in each}
         self.after = {each["id"]: each["after"] for each in source["scenes"] if each.get("after")}
         self.shoots = {date(day["date"]): Shoot(day, scene_casts) for day in days}
         scheduled = {scene for day in days for scene in day["scenes"]}

@@ -46,7 +46,7 @@ def make_production(rng, shooting_days, cast_size):
 
     cast = [
         {
-            "name": f"Zoë <{n}> & Co",
+            "name": f"Zoë Işık <{n}> & Co",
             "contract": make_contract(rng),
             "unavailable": [absence() for _ in range(rng.choice([0, 0, 1, 3]))],
         }
@@ -87,7 +87,7 @@ def with_orders_and_locations(rng, source):
     """An order may be repeated or in a circle, and a location may be unused or named in another case."""
     dates = sorted(day["date"] for day in source["days"])
     source["locations"] = [
-        {"name": f"Café <{n}>", "unavailable": ["/".join(sorted(rng.choices(dates, k=rng.randint(1, 2))))]}
+        {"name": f"Café Kıyı <{n}>", "unavailable": ["/".join(sorted(rng.choices(dates, k=rng.randint(1, 2))))]}
         for n in range(rng.randrange(4))
     ]
     share = rng.choice([0, 0.1, 0.3])
