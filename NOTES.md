@@ -26,7 +26,7 @@
 - Waiting is paid on the company's days off only if the contract says so.
 - To use an unavailable actor is to have them work or travel on that date. They may wait through it.
 - A clash in the given schedule is drawn and costed, with a warning. A suggested swap may leave one on work or a trip that it doesn't touch.
-- A scene's cast is matched to the cast list without regard to case, spaces at either end, or how an accent was typed. Scene ids have to match exactly.
+- Scene ids have to match exactly.
 - An actor who is in several of a day's scenes is paid for that day once.
 - `release_gap` and `travel.days` are refused if they're 0. For no travel, leave `travel` out.
 - A scene id that's wider than its day is cut short, and a day with more than six scenes shows five and a count. Pointing at the day lists them in full.

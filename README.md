@@ -79,12 +79,16 @@ A schedule may also list its locations, and a scene may name one, and the scenes
     "locations": [{"name": "The pier", "unavailable": ["2027-03-02"]}],
     "scenes": [{"id": "4", "cast": [], "location": "The pier", "after": ["3", "7"]}, …]
 
-Locations' names are matched as actors' are, and `unavailable` is optional. An order is broken if the
+A location's `unavailable` is optional. An order is broken if the
 scene's first date is earlier than the named scene's last. The same date is fine. An order passes
 through any number of scenes that are on no day: if 4 is after 3, which has no day and is after 2,
 then 4 comes after 2, just as if that were written. Such a chain stops at a scene that has a day, and
 never binds a scene to itself. Once a swap is made, no scene on its two days is at an unavailable
 location or on either side of a broken order. Other trouble that was there may stay.
+
+The names of actors and locations are matched without regard to case, spaces at either end, or how an
+accent was typed. I, i, İ and ı count as one letter, so `AYŞE YILMAZ` is Ayşe Yılmaz, and Sıla and Sila
+in one list are refused as doubled. Other accents count, and names are shown as they're written.
 
 Unknown fields, names, locations and scenes are refused, and so are a blank or doubled location, a
 scene that comes after itself, and fractions of a cent. So is a rate that's written with more than two

@@ -3,6 +3,7 @@ import json { Json }
 import time
 import unicode
 import ./contract { Contract }
+import ./names { name_key }
 import ./schedule { Absence, Actor, Location, Scene, Schedule, Shoot, casts_only, sets_only }
 
 // About five years. A longer calendar comes from a slip in a year or in the travel days.
@@ -133,7 +134,7 @@ spec fn has_scenes(
     scenes.get(entry.id) is some(scene) and scene.after == entry.after and match entry.location {
       some(name) => scene.location is some(at)
         and places.get(at) is some(place)
-        and unicode.name_key(place.name) == unicode.name_key(name)
+        and name_key(place.name) == name_key(name)
       none => scene.location is none
     }
   }
@@ -321,7 +322,7 @@ fn scenes_of(production: Production) -> Map<Text, Scene> {
 
     if scenes.has(entry.id) { fail Invalid { message: "scene {entry.id} is listed twice" } }
     cast = entry.cast.map(name => {
-      actors.get(unicode.name_key(name))
+      actors.get(name_key(name))
         else fail Invalid { message: "scene {entry.id} needs \"{name}\", who isn't in the cast" }
     })
 
@@ -335,14 +336,12 @@ fn scenes_of(production: Production) -> Map<Text, Scene> {
 // Returns each name's position in the list, by the key that names are matched on.
 fn positions_of(names: [Name], list: Str) -> Map<Text, Size> {
   claim if succeeds {
-    every key, position in result {
-      position < names.size and unicode.name_key(names[position]) == key
-    }
+    every key, position in result { position < names.size and name_key(names[position]) == key }
   }
 
   var positions = Map<Text, Size>()
   for position, name in names {
-    key = unicode.name_key(name)
+    key = name_key(name)
     if positions.has(key) { fail Invalid { message: "\"{name}\" is in {list} twice" } }
     positions[key] = position
   }
@@ -352,7 +351,7 @@ fn positions_of(names: [Name], list: Str) -> Map<Text, Size> {
 
 fn location_of(entry: SceneEntry, locations: Map<Text, Size>) -> Size? {
   name = try entry.location
-  locations.get(unicode.name_key(name))
+  locations.get(name_key(name))
     else fail Invalid { message: "scene {entry.id} is at \"{name}\", which isn't in the locations" }
 }
 
