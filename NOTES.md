@@ -1,7 +1,7 @@
 # Notes
 
 ## Open questions
-- Should `cheapest_gaps` ever send an actor home through a gap that's shorter than their `release_gap`, or if their contract has none? Its ticket says "whichever costs less" of each gap, and doesn't mention the minimum. SPEC.md and rule 3 forbid such a release, so the actor is held, even where going home would cost less.
+None.
 
 ## Rules that must always hold
 1. Each actor has exactly one status on each day, and works on just the days that have one of their scenes.

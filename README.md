@@ -51,7 +51,8 @@ possible schedule.
 
 Here, swapping shooting days 2 and 3 saves £450.50. `title`, `currency`, `role`, `unavailable` and
 `locked` are optional. Days can come in any order, a date that isn't listed is a day off, and a scene
-can be on several days.
+can be on several days. A listed day with no scenes is still a shooting day, so it's paid as one and a
+swap may give it scenes. A swap may also part a scene's days, unless they're all locked.
 
 | Contract term | Meaning | If it's left out |
 |-|-|-|
@@ -115,6 +116,7 @@ The schedule:
   schedule's `cheapest_gaps`. Each scene gets its orders and its location, and each location its
   unavailable dates.
 - Each day's scenes and lock go on its date. Its cast is everyone in those scenes, once each.
+- A scene comes after just those that it names, and those that it reaches through scenes on no day.
 - The calendar has room for anyone's trips around any shooting day, and is no longer than that needs.
   It never has more than 1830 dates, and one that fits isn't refused for its length.
 - An actor or a location with a far-off unavailable entry gets a warning.
@@ -142,32 +144,37 @@ The swaps:
 - A plan has no more swaps than were asked for. It has fewer, or the chart says that no swap saves
   money, only if no allowed swap saves anything.
 - The office can stop after any swap. By then no locked day has moved, no order that held is broken,
-  and no unavailable date has new work or travel for that actor, or a new scene at that location.
+  whether it's written or through scenes on no day, and no unavailable date has new work or travel for
+  that actor, or a new scene at that location.
 - The savings add up, to the cent, to the total before the plan less the total after it.
+
+The files:
+- A run that's refused, with 1 or 2, saves nothing.
 
 A swap may still leave an actor held through a date when they're unavailable, even one that they
 would have spent at home. It may also leave trouble that the given schedule already had.
 
-The proofs cover working out the answers, and not reading the file or showing them. Nor do they say
+Otherwise the proofs cover working out the answers, and not reading the file or showing them. Nor do they say
 that every valid file is accepted, or that the command never stops on an overflow.
 
 **Also checked on every run:** each swap's saving is the difference between the bars before and
 after it.
 
 **Only tested:**
-- Reading: decoding the JSON, matching a scene's names to the cast list, and what else is accepted or
-  refused, including the largest rates.
+- Reading: decoding the JSON, matching a scene's names to the cast list, which spellings are one name,
+  and what else is accepted or refused, including the largest rates and a rate's digits.
 - Warnings: those of work or travel on an unavailable date, an unavailable location, a broken order
   and a scene that's on no day. Also the words, order and showing of all warnings and refusals.
 - Output: the list, the revised file and the SVG. That includes which schedule and rows each part of
   the chart shows, the tinted dates, the change beside each total and the whole cast's other figures.
-- The command line, saving files, and speed.
+- The command line, which files an output may replace, saving files, and speed.
 
 A script reads back the picture, the list and the revised file, and compares them with a separate,
 slow model (test/model.py). It does that for 1,300 generated productions of up to 45 shooting days
 and 15 actors, where the model also tries every swap at every step. Of those, 575 are made with orders
 and locations, and 300 with `cheapest_gaps`. It audits one of 520 days and 300 actors too, which the
-command charts in under a second, and checks the chart of one with all 1830 dates.
+command charts in under a second, and checks the chart of one with all 1830 dates. Another script does
+the same for the plans of 600 small productions whose orders pass through scenes on no day.
 
 With hundreds of actors on every day, 520 days take a few seconds. Shooting on nearly all of 1830
 dates, with 300 actors, takes about ten. Each further swap of a plan takes about as long again, so a
