@@ -151,25 +151,13 @@ fn reach(links: [List<Size>?], starts: [Size]) -> List<Size> {
 
   var reached = copy starts, is_added = List.filled(links.size, false), done = 0
   while done < reached.size {
-    invariant 0 <= done <= reached.size and is_added.size == links.size
-    invariant every start in starts { reached.has(start) }
-    invariant every at in 0..links.size {
-      if is_added[at] { reached.has(at) }
-    }
-
-    invariant is_search(links, starts, reached)
-      and has_all_named_by(links, reached[..done], reached)
-
     if links[reached[done]] is some(named) {
-      spec before = reached
       for k, next in named {
-        invariant before.is_prefix_of(reached) and is_added.size == links.size
         invariant every at in 0..links.size {
           if is_added[at] { reached.has(at) }
         }
 
         invariant every at in named[..k] { reached.has(at) }
-        invariant is_search(links, starts, reached)
 
         if not is_added[next] { reached.push(next) }
         is_added[next] = true

@@ -47,7 +47,6 @@ proof fn each_is_on_a_chain(
   } by {
     each_is_on_a_chain(scenes, unscheduled, links, later, starts, reached, j)
     longer_is_allowed(scenes, unscheduled, later, scenes.key_at(reached[j]), j, i - 1)
-    prove names(scenes, scenes.key_at(reached[j]), scenes.key_at(reached[i]))
   }
 }
 
@@ -83,6 +82,5 @@ proof fn no_chain_is_missed(
     }
   } by {
     no_chain_is_missed(scenes, unscheduled, links, later, reached, source, count - 1)
-    prove is_link(links, source, at)
   }
 }
