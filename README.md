@@ -116,7 +116,7 @@ The schedule:
   schedule's `cheapest_gaps`. Each scene gets its orders and its location, and each location its
   unavailable dates.
 - Each day's scenes and lock go on its date. Its cast is everyone in those scenes, once each.
-- A scene comes after just those that it names, and those that it reaches through scenes on no day.
+- The orders that swaps are judged by are just the written ones, and those through scenes on no day.
 - The calendar has room for anyone's trips around any shooting day, and is no longer than that needs.
   It never has more than 1830 dates, and one that fits isn't refused for its length.
 - An actor or a location with a far-off unavailable entry gets a warning.
@@ -149,7 +149,7 @@ The swaps:
 - The savings add up, to the cent, to the total before the plan less the total after it.
 
 The files:
-- A run that's refused, with 1 or 2, saves nothing.
+- A run that refuses its schedule, or a file that an output would overwrite, saves nothing.
 
 A swap may still leave an actor held through a date when they're unavailable, even one that they
 would have spent at home. It may also leave trouble that the given schedule already had.
@@ -167,7 +167,7 @@ after it.
   and a scene that's on no day. Also the words, order and showing of all warnings and refusals.
 - Output: the list, the revised file and the SVG. That includes which schedule and rows each part of
   the chart shows, the tinted dates, the change beside each total and the whole cast's other figures.
-- The command line, which files an output may replace, saving files, and speed.
+- The command line, the exit codes, which files an output may replace, saving files, and speed.
 
 A script reads back the picture, the list and the revised file, and compares them with a separate,
 slow model (test/model.py). It does that for 1,300 generated productions of up to 45 shooting days
@@ -179,6 +179,8 @@ the same for the plans of 600 small productions whose orders pass through scenes
 With hundreds of actors on every day, 520 days take a few seconds. Shooting on nearly all of 1830
 dates, with 300 actors, takes about ten. Each further swap of a plan takes about as long again, so a
 whole plan for 120 days and 80 actors takes a second, and one for 260 days and 150 actors about 15.
+Chains of orders take time for each pair of scenes that they bind. Putting half of 4,000 scenes after
+the other half, through one on no day, adds less than a second.
 
 Where Chromium and Liberation Sans are installed, another script checks that Latin, Greek and
 Cyrillic text fits its space, and that the bars' colors differ and their captions stand out. Widths
