@@ -80,12 +80,12 @@ A schedule may also list its locations, and a scene may name one, and the scenes
     "locations": [{"name": "The pier", "unavailable": ["2027-03-02"]}],
     "scenes": [{"id": "4", "cast": [], "location": "The pier", "after": ["3", "7"]}, …]
 
-A location's `unavailable` is optional. An order is broken if the
-scene's first date is earlier than the named scene's last. The same date is fine. An order passes
-through any number of scenes that are on no day: if 4 is after 3, which has no day and is after 2,
-then 4 comes after 2, just as if that were written. Such a chain stops at a scene that has a day, and
-never binds a scene to itself. Once a swap is made, no scene on its two days is at an unavailable
-location or on either side of a broken order. Other trouble that was there may stay.
+A location's `unavailable` is optional. An order is broken if the scene's first date is earlier than
+the named scene's last. The same date is fine. An order passes through any number of scenes that are
+on no day: if 4 is after 3, which has no day and is after 2, then 4 comes after 2, just as if that
+were written. Such a chain stops at a scene that has a day, and never binds a scene to itself. Once a
+swap is made, no scene on its two days is at an unavailable location or on either side of a broken
+order. Other trouble that was there may stay.
 
 The names of actors and locations are matched without regard to case, spaces at either end, or how an
 accent was typed. I, i, İ and ı count as one letter, so `AYŞE YILMAZ` is Ayşe Yılmaz, and Sıla and Sila
