@@ -62,8 +62,11 @@ swap may give it scenes. A swap may also part a scene's days, unless they're all
 | `travel` | Days each way and pay for each, at the start, at the end and around every release | No travel |
 | `pays_days_off` | Whether waiting is paid on the company's days off too | `false` |
 
-An actor goes home in every gap that meets their `release_gap` and leaves a day at home after the
-travel. With `"cheapest_gaps": true` at the schedule's top level, they're held through such a gap
+A gap is the calendar days strictly between two working days. Days off count, and so do the days that
+a released actor would spend traveling. An actor goes home in every gap that meets their
+`release_gap` and leaves a day at home after the travel, even if waiting would cost less.
+
+With `"cheapest_gaps": true` at the schedule's top level, they're held through such a gap
 instead if that costs less:
 
 - Holding costs the wait rate for each day of the gap, with days off paid only if the contract says so.
@@ -97,7 +100,8 @@ digits after its point, even zeros, since `1.200` may mean twelve hundred. A num
 goes by its value. Work or travel on an unavailable date, a scene that's on no day or at an
 unavailable location, and a broken order are warnings on the chart and on standard error.
 
-The calendar is the dates that the chart draws, with room for the longest trip at both ends. It may
+The calendar is the dates that the chart draws, with room at both ends for the longest trip in any
+contract, even that of an actor who is in no scene. It may
 have 1830 dates at most, counting the first and the last. A longer one usually comes from a slip in a
 year or in the travel days, so it's refused, with its first and last dates.
 
