@@ -634,3 +634,127 @@ test "Turkish names are matched in capitals, and two that differ only by a dot a
     expect run_command("--list", input: doubled) == refusal(1, `"Sila" is in the cast twice`)
   })
 }
+
+// Ann works on the first and the last of four shooting days.
+const four_days = """
+  \{"cast": [\{"name": "Ann", "contract": \{"work_rate": 900, "wait_rate": 450}}],
+  "scenes": [\{"id": "1", "cast": ["Ann"]}, \{"id": "2", "cast": []}, \{"id": "3", "cast": []},
+    \{"id": "4", "cast": ["Ann"]}],
+  "days": [\{"date": "2027-03-01", "scenes": ["1"]}, \{"date": "2027-03-02", "scenes": ["2"]},
+    \{"date": "2027-03-03", "scenes": ["3"]}, \{"date": "2027-03-04", "scenes": ["4"]}]}
+  """
+
+fn one_swap(now: Str, dates: Str, saving: Str, after: Str) -> CommandResult {
+  CommandResult {
+    stdout: "Now: {now}\n1. Swap {dates} to save {saving}\nAfter: {after}, saving {saving}\n",
+  }
+}
+
+test "in one gap, each actor is released or held by their own contract" with scenarios {
+  with_tool(() => {
+    source = """
+      \{"cast": [
+        \{"name": "Ann", "contract": \{"work_rate": 900, "wait_rate": 450, "release_gap": 4,
+          "travel": \{"days": 1, "rate": 100}}},
+        \{"name": "Bo", "contract": \{"work_rate": 600, "wait_rate": 300, "release_gap": 5}},
+        \{"name": "Cy", "contract": \{"work_rate": 400, "wait_rate": 100, "release_gap": 1,
+          "travel": \{"days": 2, "rate": 50}, "pays_days_off": true}}],
+      "scenes": [\{"id": "1", "cast": ["Ann", "Bo", "Cy"]}, \{"id": "2", "cast": []},
+        \{"id": "3", "cast": []}, \{"id": "4", "cast": ["Ann", "Bo", "Cy"]}],
+      "days": [\{"date": "2027-03-09", "scenes": ["4"], "locked": true},
+        \{"date": "2027-03-05", "scenes": ["2"]},
+        \{"date": "2027-03-04", "scenes": ["1"], "locked": true},
+        \{"date": "2027-03-08", "scenes": ["3"]}]}
+      """
+    expect run_command("--list", input: source) == no_swap("$5,400.00")
+  })
+}
+
+test "of two swaps that save the same, the earlier is listed" with scenarios {
+  with_tool(() => {
+    write_file("plan.json", four_days)
+    expect run_command("plan.json --list")
+      == one_swap("$2,700.00", "2027-03-01 and 2027-03-03", "$900.00", after: "$1,800.00")
+  })
+}
+
+test "a swap may hold an actor on an unavailable date, but not have them work or travel on it"
+    with scenarios {
+  with_tool(() => {
+    terms = `450, "travel": {"days": 1, "rate": 100}}, "unavailable": ["2027-03-02"]`
+    write_file("plan.json", four_days.replace("450}", terms))
+    expect run_command("plan.json --list --swaps 5")
+      == one_swap("$2,900.00", "2027-03-03 and 2027-03-04", "$450.00", after: "$2,450.00")
+  })
+}
+
+test "a listed day with no scenes is paid and swapped, at rates written in other ways"
+    with scenarios {
+  with_tool(() => {
+    source = """
+      \{"cast": [\{"name": "Ann", "contract": \{"work_rate": 1.200e3, "wait_rate": "450.5"}}],
+      "scenes": [\{"id": "1", "cast": ["Ann"]}, \{"id": "2", "cast": []}, \{"id": "3", "cast": ["Ann"]}],
+      "days": [\{"date": "2027-03-06", "scenes": ["1"], "locked": true},
+        \{"date": "2027-03-07", "scenes": []}, \{"date": "2027-03-08", "scenes": ["2"]},
+        \{"date": "2027-03-09", "scenes": ["3"]}]}
+      """
+    write_file("plan.json", source)
+    expect run_command("plan.json --list")
+      == one_swap("$3,301.00", "2027-03-07 and 2027-03-09", "$901.00", after: "$2,400.00")
+  })
+}
+
+test "the two ways through a gap are compared at the largest rate that's accepted" with scenarios {
+  with_tool(() => {
+    source = """
+      \{"cheapest_gaps": true,
+      "cast": [\{"name": "Ann", "contract": \{"work_rate": 0, "wait_rate": "13176245766935393.01",
+        "release_gap": 3, "travel": \{"days": 1, "rate": 1}}}],
+      "scenes": [\{"id": "1", "cast": ["Ann"]}, \{"id": "2", "cast": ["Ann"]}],
+      "days": [\{"date": "2027-03-01", "scenes": ["1"], "locked": true},
+        \{"date": "2027-03-02", "scenes": []}, \{"date": "2027-03-03", "scenes": []},
+        \{"date": "2027-03-04", "scenes": []}, \{"date": "2027-03-05", "scenes": ["2"]}]}
+      """
+    write_file("plan.json", source)
+    expect run_command("plan.json --list")
+      == one_swap("$4.00", "2027-03-02 and 2027-03-05", "$2.00", after: "$2.00")
+  })
+}
+
+fn files_on_disk() -> Map<Text, List<u8>> {
+  var files = Map<Text, List<u8>>()
+  main_host().edit_disk(disk => { files = disk.files })
+  files
+}
+
+// Runs a command that mustn't create, change or remove any file.
+fn run_harmlessly(arguments: Str, input: Str = "") -> CommandResult {
+  before = files_on_disk()
+  answer = run_command(arguments, input)
+  expect files_on_disk() == before
+  answer
+}
+
+test "a mistake in the schedule is reported before an -o that names another schedule"
+    with scenarios {
+  with_tool(() => {
+    terms = `450, "travel": {"days": 1, "rate": "1.200"}`
+    write_file("plan.json", four_days.replace("450", terms))
+    write_file("old.json", four_days)
+    expect run_harmlessly("plan.json --list -o old.json")
+      == refusal(1, `"cast[0].contract.travel.rate": must have at most 2 digits after the point`)
+  })
+}
+
+test "nothing is listed or saved if the outputs share a name, or the first can't be saved"
+    with scenarios {
+  with_tool(() => {
+    write_file("plan.json", four_days)
+    expect run_harmlessly("plan.json --list -o out --revised ./out")
+      == refusal(2, "the chart would overwrite the revised schedule")
+    expect run_harmlessly("plan.json --list -o chart.svg --revised nowhere/new.json") == refusal(
+      3,
+      `the revised schedule wasn't written: "nowhere/new.json": no such file or folder`,
+    )
+  })
+}
