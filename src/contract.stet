@@ -30,15 +30,26 @@ pub fn Contract.rate(self, status: Status) -> Cents {
   }
 }
 
-// `gap` counts the calendar days strictly between two working days. One that the trip home and back
-// would use up isn't a release, whatever the minimum is.
-pub fn Contract.releases(self, gap: Int) -> Bool {
-  @release_gap is some(minimum) and gap >= minimum and gap > 2 * @travel_days
+// The calendar days strictly between two working days, and how many of those are shooting days.
+pub data Gap { days: Int, shoots: Int }
+
+// The bars, a swap's price and the rule for its trips all go by this one choice.
+pub fn Contract.sends_home(self, gap: Gap) -> Bool {
+  @releases(gap) and not (@cheapest_gaps and @holding_cost(gap) < @round_trip_cost())
 }
 
-// `shoots` counts the gap's shooting days. The costs are i128s, so that no rate can overflow them.
-pub fn Contract.sends_home(self, gap: Int, shoots: Int) -> Bool {
-  going = 2 * i128(@travel_days) * @travel_rate
-  holding = i128(@wait_rate) * if @pays_days_off { gap } else { shoots }
-  @releases(gap) and (not @cheapest_gaps or going <= holding)
+pub fn Contract.gap_cost(self, gap: Gap) -> Int {
+  if @sends_home(gap) { @round_trip_cost() } else { @holding_cost(gap) }
+}
+
+// A gap that the trip home and back would use up isn't a release, whatever the minimum is.
+fn Contract.releases(self, gap: Gap) -> Bool {
+  @release_gap is some(minimum) and gap.days >= minimum and gap.days > 2 * @travel_days
+}
+
+// Neither cost can overflow, since a schedule is refused unless its rates can be paid on every day.
+fn Contract.round_trip_cost(self) -> Int { 2 * @travel_days * @travel_rate }
+
+fn Contract.holding_cost(self, gap: Gap) -> Int {
+  @wait_rate * if @pays_days_off { gap.days } else { gap.shoots }
 }

@@ -1,6 +1,7 @@
 // One actor's working and unavailable days, in order, so that a swap can be judged without going
 // through the calendar.
-import ./schedule { Actor, Schedule, calls_in }
+import ./contract { Gap }
+import ./schedule { Actor, Schedule, Shoot, calls_in }
 import ./status { Call, call_before, call_from, goes_home, shoots_until }
 
 pub spec fn is_absent_on(person: Actor, day: Int) -> Bool {
@@ -18,17 +19,21 @@ spec fn lists(listed: [Size], marks: [Bool]) -> Bool {
     }
 }
 
+spec fn counts_shoots(shoots_before: [Size], calls: [Call]) -> Bool {
+  shoots_before.size == calls.size
+    and every day in 0..calls.size { shoots_before[day] == shoots_until(calls, day) }
+}
+
 pub type Engagement {
   pub readonly person: Actor,
   pub readonly calls: List<Call>,
   working_days: List<Size>,
   absent_days: List<Size>,
-  shoots_before: List<Int>,  // for each day
+  shoots_before: Frozen<List<Size>>,  // for each day, and shared by the whole cast
 }
   claim lists(@working_days, @calls.map(call => call == :called))
   claim lists(@absent_days, range_list(0, @calls.size).map(day => is_absent_on(@person, day)))
-  claim @shoots_before.size == @calls.size
-    and every day in 0..@calls.size { @shoots_before[day] == shoots_until(@calls, day) }
+  claim counts_shoots(@shoots_before.value, @calls)
 
 pub spec fn are_engagements_of(schedule: Schedule, engagements: [Engagement]) -> Bool {
   engagements.size == schedule.actors.size and every actor, engagement in engagements {
@@ -40,25 +45,53 @@ pub spec fn are_engagements_of(schedule: Schedule, engagements: [Engagement]) ->
 pub fn engagements_of(schedule: Schedule) -> List<Engagement> {
   claim are_engagements_of(schedule, result)
 
+  shoots_before = Frozen.of(count_shoots(schedule.days))
   List.filled_by(schedule.actors.size, actor => {
-    Engagement(schedule.actors[actor], schedule.calls(actor))
+    Engagement(schedule.actors[actor], schedule.calls(actor), shoots_before)
   })
 }
 
-fn Engagement.new(take person: Actor, take calls: List<Call>) -> Engagement {
+// Returns the number of shooting days before each day.
+fn count_shoots(days: [Shoot?]) -> List<Size> {
+  claim every actor: Int { counts_shoots(result, calls_in(days, actor)) }
+
+  var shoots_before = List<Size>(), shoots = 0
+  for day, planned in days {
+    invariant shoots_before.size == day
+    invariant every actor: Int { shoots == shoots_until(calls_in(days, actor), day) }
+    invariant every done in 0..day, actor: Int {
+      shoots_before[done] == shoots_until(calls_in(days, actor), done)
+    }
+
+    shoots_before.push(shoots)
+    if planned is not none { shoots += 1 }
+  }
+
+  shoots_before
+}
+
+fn Engagement.new(
+  take person: Actor,
+  take calls: List<Call>,
+  take shoots_before: Frozen<List<Size>>,
+) -> Engagement {
+  proved require counts_shoots(shoots_before.value, calls)
   claim result.person == person and result.calls == calls
 
   days = List.filled_by<Size>(calls.size, day => day)
   working_days = days.filter(day => calls[day] == :called)
   absent_days = days.filter(day => person.is_unavailable(day))
-
-  var shoots_before = List<Int>(), shoots = 0
-  for call in calls {
-    shoots_before.push(shoots)
-    if call != :day_off { shoots += 1 }
-  }
-
   Engagement { person, calls, working_days, absent_days, shoots_before }
+}
+
+// Returns the gap between these two days, if the actor worked on both and none between.
+pub fn Engagement.gap(self, before: Size, after: Size) -> Gap {
+  proved require before < after < @calls.size
+  claim result.days == after - before - 1
+  claim result.shoots == shoots_until(@calls, after) - shoots_until(@calls, before + 1)
+
+  shoots = @shoots_before.value[after] - @shoots_before.value[before + 1]
+  Gap { days: after - before - 1, shoots }
 }
 
 // Whether the actor would go home between these two days, if they worked on both and none between.
@@ -66,8 +99,7 @@ pub fn Engagement.would_go_home(self, before: Size, after: Size) -> Bool {
   proved require before < after < @calls.size
   claim result == goes_home(@person.contract, @calls, before, after)
 
-  shoots = @shoots_before[after] - @shoots_before[before + 1]
-  @person.contract.sends_home(after - before - 1, shoots)
+  @person.contract.sends_home(@gap(before, after))
 }
 
 // Returns the working days before and after `day`, leaving out `without`.

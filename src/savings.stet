@@ -28,27 +28,17 @@ pub spec fn true_saving(schedule: Schedule, first: Int, second: Int) -> Int {
 
 pub type Savings {
   pub readonly engagements: List<Engagement>,
-  casts: List<List<Size>>,   // for each day
-  shoots_before: List<Int>,  // for each day
+  casts: List<List<Size>>,  // for each day
   pub readonly schedule: ProofOnly<Schedule>,
 }
   claim are_engagements_of(@schedule, @engagements)
-  claim describes_days(@casts, @shoots_before, @schedule.days, @schedule.days.size)
+  claim are_casts_of(@casts, @schedule.days)
 
 pub fn Savings.of(schedule: Schedule) -> Savings {
   claim identical(result.schedule, schedule)
 
-  var casts = List<List<Size>>(), shoots_before = List<Int>(), shoots = 0
-  for day, planned in schedule.days {
-    invariant shoots == shoots_in(schedule.days, day)
-
-    casts.push(planned?.cast else [])
-    shoots_before.push(shoots)
-    if planned is not none { shoots += 1 }
-  }
-
-  engagements = engagements_of(schedule)
-  Savings { engagements, casts, shoots_before, schedule: proof_only(schedule) }
+  casts = schedule.days.map<List<Size>>(planned => planned?.cast else [])
+  Savings { engagements: engagements_of(schedule), casts, schedule: proof_only(schedule) }
 }
 
 // Returns cents, which are negative if the swap costs more.
@@ -92,29 +82,24 @@ fn Savings.idle_cost_of(self, actor: Size, day: Size, without: Size) -> Int {
     day,
   )
 
-  engagement = @engagements[actor]
-  (previous, next) = engagement.neighbors(day, without)
-  contract = engagement.person.contract
-  @gap_cost(contract, previous, day)
-    + @gap_cost(contract, day, next)
-    - @gap_cost(contract, previous, next)
+  // The day cuts short the gap that it falls in, and a new gap follows it.
+  (previous, next) = @engagements[actor].neighbors(day, without)
+  @gap_cost(actor, previous, day) - @gap_cost(actor, previous, next) + @gap_cost(actor, day, next)
 }
 
 // There's no gap before the first working day or after the last.
-fn Savings.gap_cost(self, contract: Contract, previous: Size?, next: Size?) -> Int {
+fn Savings.gap_cost(self, actor: Size, previous: Size?, next: Size?) -> Int {
+  proved require actor < @schedule.actors.size
   proved require if (previous, next) is (some(before), some(after)) {
     before < after and are_shoots(@schedule, before, after)
   }
 
-  claim result == gap_pay(contract, @schedule.days, previous else -1, next else -1)
+  claim result
+    == gap_pay(@schedule.actors[actor].contract, @schedule.days, previous else -1, next else -1)
 
   (some(before), some(after)) = (previous, next) else return 0
-  gap = after - before - 1
-  may_release = contract.releases(gap)
-  if may_release and not contract.cheapest_gaps { return round_trip_cost(contract) }
-  shoots = @shoots_before[after] - @shoots_before[before] - 1
-  holding = contract.wait_rate * if contract.pays_days_off { gap } else { shoots }
-  if may_release { min(holding, round_trip_cost(contract)) } else { holding }
+  engagement = @engagements[actor]
+  proof shoots_agree(engagement.person.contract, @schedule.days, engagement.calls, before + 1)
+  proof shoots_agree(engagement.person.contract, @schedule.days, engagement.calls, after)
+  engagement.person.contract.gap_cost(engagement.gap(before, after))
 }
-
-fn round_trip_cost(contract: Contract) -> Int { 2 * contract.travel_days * contract.travel_rate }

@@ -1,5 +1,5 @@
 // Works out one actor's status on each day of the calendar.
-import ./contract { Contract, Status }
+import ./contract { Contract, Gap, Status }
 
 // What the schedule asks of an actor on one day.
 pub type Call = called | not_called | day_off
@@ -180,8 +180,8 @@ fn is_held_between(contract: Contract, calls: [Call], before: Size, after: Size)
   proved require before < after < calls.size
   claim result == not goes_home(contract, calls, before, after)
 
-  gap = calls[before + 1..after]
-  not contract.sends_home(gap.size, shoots: gap.count(call => call != :day_off))
+  idle = calls[before + 1..after]
+  not contract.sends_home(Gap { days: idle.size, shoots: idle.count(call => call != :day_off) })
 }
 
 // Returns the status on a day away from the set, given the working days on either side of it.

@@ -185,15 +185,9 @@ proof fn pay_after_move(
   pay_with_one_more_call(contract, days, others, target)
 }
 
-spec fn describes_days(
-  casts: [List<Size>],
-  shoots_before: [Int],
-  days: [Shoot?],
-  end: Int,
-) -> Bool {
-  casts.size == end and shoots_before.size == end and end <= days.size and every day in 0..end {
-    shoots_before[day] == shoots_in(days, day)
-      and if days[day] is some(shoot) { casts[day] == shoot.cast } else { casts[day].is_empty() }
+spec fn are_casts_of(casts: [List<Size>], days: [Shoot?]) -> Bool {
+  casts.size == days.size and every day in 0..days.size {
+    if days[day] is some(shoot) { casts[day] == shoot.cast } else { casts[day].is_empty() }
   }
 }
 
