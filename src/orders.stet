@@ -5,10 +5,6 @@ import ./chains { Chains, comes_after }
 import ./schedule { Schedule, Shoot, is_on, lists_day }
 import ./swap { Swap, swapped }
 
-spec fn is_order(schedule: Schedule, later: Text, earlier: Text) -> Bool {
-  comes_after(schedule.scenes, schedule.unscheduled_scenes, later, earlier)
-}
-
 // Some of `later` is shot on a day before some of `earlier`.
 pub spec fn starts_too_soon(days: [Shoot?], later: Text, earlier: Text) -> Bool {
   any start in 0..days.size, end in 0..days.size {
@@ -19,7 +15,7 @@ pub spec fn starts_too_soon(days: [Shoot?], later: Text, earlier: Text) -> Bool 
 // No scene on this day is on either side of a broken order.
 pub spec fn is_in_order(schedule: Schedule, days: [Shoot?], day: Int) -> Bool {
   every later: Text, earlier: Text {
-    if is_order(schedule, later, earlier)
+    if comes_after(schedule, later, earlier)
         and (is_on(days, later, day) or is_on(days, earlier, day)) {
       not starts_too_soon(days, later, earlier)
     }
@@ -28,7 +24,7 @@ pub spec fn is_in_order(schedule: Schedule, days: [Shoot?], day: Int) -> Bool {
 
 // There's such an order, and this scene is on one side of it.
 spec fn binds(schedule: Schedule, id: Text, later: Text, earlier: Text) -> Bool {
-  is_order(schedule, later, earlier) and (id == later or id == earlier)
+  comes_after(schedule, later, earlier) and (id == later or id == earlier)
 }
 
 // There may be an order for each pair of scenes, so it keeps just the days that they're on.
@@ -45,7 +41,7 @@ pub type Orders {
   claim every id: Text, day: Int {
     if @scene_days.has(id) {
       has_day(@earlier_days, id, day) == any earlier: Text {
-        is_order(@schedule, id, earlier) and is_on(@schedule.days, earlier, day)
+        comes_after(@schedule, id, earlier) and is_on(@schedule.days, earlier, day)
       }
     }
   }
@@ -53,7 +49,7 @@ pub type Orders {
   claim every id: Text, day: Int {
     if @scene_days.has(id) {
       has_day(@later_days, id, day) == any later: Text {
-        is_order(@schedule, later, id) and is_on(@schedule.days, later, day)
+        comes_after(@schedule, later, id) and is_on(@schedule.days, later, day)
       }
     }
   }
@@ -72,7 +68,7 @@ pub fn Orders.of(schedule: Schedule) -> Orders {
     invariant every id: Text, day: Int {
       has_day(earlier_days, id, day)
         == (scene_days.has(id) and not _rest.has(id) and any earlier: Text {
-          is_order(schedule, id, earlier) and is_on(schedule.days, earlier, day)
+          comes_after(schedule, id, earlier) and is_on(schedule.days, earlier, day)
         })
     }
 
@@ -80,7 +76,7 @@ pub fn Orders.of(schedule: Schedule) -> Orders {
       has_day(later_days, id, day)
         == (scene_days.has(id) and any other: Text {
           not _rest.has(other)
-            and is_order(schedule, other, id)
+            and comes_after(schedule, other, id)
             and is_on(schedule.days, other, day)
         })
     }
@@ -144,21 +140,22 @@ pub fn Orders.hold_for(self, id: Text, swap: Swap) -> Bool {
   prove every day: Size { days.has(day) == is_on(after, id, day) }
   prove every day: Size {
     ends.has(day) == any earlier: Text {
-      is_order(@schedule, id, earlier) and is_on(after, earlier, day)
+      comes_after(@schedule, id, earlier) and is_on(after, earlier, day)
     }
   }
 
   prove every day: Size {
-    starts.has(day)
-      == any later: Text { is_order(@schedule, later, id) and is_on(after, later, day) }
+    starts.has(day) == any later: Text {
+      comes_after(@schedule, later, id) and is_on(after, later, day)
+    }
   }
 
   prove is_any_before(days, ends) == any earlier: Text {
-    is_order(@schedule, id, earlier) and starts_too_soon(after, id, earlier)
+    comes_after(@schedule, id, earlier) and starts_too_soon(after, id, earlier)
   }
 
   prove is_any_before(starts, days) == any later: Text {
-    is_order(@schedule, later, id) and starts_too_soon(after, later, id)
+    comes_after(@schedule, later, id) and starts_too_soon(after, later, id)
   }
 
   not is_any_before(days, ends) and not is_any_before(starts, days)

@@ -15,7 +15,7 @@ spec fn is_same_production(one: Schedule, other: Schedule) -> Bool {
 }
 
 // The step is the best swap for `before`, and making it leaves `after`.
-spec fn leads_to(before: Schedule, step: Suggestion, after: Schedule) -> Bool {
+spec fn is_step(before: Schedule, step: Suggestion, after: Schedule) -> Bool {
   is_best(before, step)
     and is_same_production(before, after)
     and after.days == swapped(before.days, step.swap.first, step.swap.second)
@@ -31,7 +31,7 @@ spec fn is_run(
   stages.size == steps.size + 1
     and identical(stages[0], given)
     and identical(stages[steps.size], revised)
-    and every at, step in steps { leads_to(stages[at], step, stages[at + 1]) }
+    and every at, step in steps { is_step(stages[at], step, stages[at + 1]) }
 }
 
 pub type Plan {

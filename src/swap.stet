@@ -73,8 +73,7 @@ pub spec fn does_no_harm(given: Schedule, days: [Shoot?]) -> Bool {
 
 spec fn breaks_no_order(given: Schedule, days: [Shoot?]) -> Bool {
   every later: Text, earlier: Text {
-    if comes_after(given.scenes, given.unscheduled_scenes, later, earlier)
-        and starts_too_soon(days, later, earlier) {
+    if comes_after(given, later, earlier) and starts_too_soon(days, later, earlier) {
       starts_too_soon(given.days, later, earlier)
     }
   }
