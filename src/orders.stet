@@ -2,7 +2,7 @@
 // through the calendar or the other days' scenes.
 import bitset { BitSet }
 import ./chains { Chains, comes_after }
-import ./schedule { Schedule, Shoot, is_on, lists_day }
+import ./schedule { Schedule, Shoot, are_scene_days, is_on, lists_day }
 import ./swap { Swap, swapped }
 
 // Some of `later` is shot on a day before some of `earlier`.
@@ -34,9 +34,7 @@ pub type Orders {
   later_days: Map<Text, BitSet>,    // those of the scenes that come after each one
   pub readonly schedule: ProofOnly<Schedule>,
 }
-  claim every id: Text, day: Int {
-    lists_day(@scene_days, id, day) == is_on(@schedule.days, id, day)
-  }
+  claim are_scene_days(@scene_days, @schedule.days)
 
   claim every id: Text, day: Int {
     if @scene_days.has(id) {
@@ -168,17 +166,25 @@ fn days_under(by_scene: Map<Text, BitSet>, id: Text) -> List<Size> {
   days.list()
 }
 
-pub fn Orders.is_broken(self, later: Text, earlier: Text) -> Bool {
-  claim result == starts_too_soon(@schedule.days, later, earlier)
+// Judges one order on the days as they are, which needs none of the indexes in Orders. Only the
+// claim reads `days`.
+pub fn is_broken(
+  days: [Shoot?],
+  scene_days: Map<Text, List<Size>>,
+  later: Text,
+  earlier: Text,
+) -> Bool {
+  proved require are_scene_days(scene_days, days)
+  claim result == starts_too_soon(days, later, earlier)
 
-  starts = @scene_days.get(later) else return false
-  ends = @scene_days.get(earlier) else return false
+  starts = scene_days.get(later) else return false
+  ends = scene_days.get(earlier) else return false
   prove every start in starts {
-    lists_day(@scene_days, later, start) and is_on(@schedule.days, later, start)
+    lists_day(scene_days, later, start) and is_on(days, later, start)
   }
 
   prove every end in ends {
-    lists_day(@scene_days, earlier, end) and is_on(@schedule.days, earlier, end)
+    lists_day(scene_days, earlier, end) and is_on(days, earlier, end)
   }
 
   is_any_before(starts, ends)

@@ -125,9 +125,13 @@ pub spec fn lists_day(scene_days: Map<Text, List<Size>>, id: Text, day: Int) -> 
   scene_days.get(id) is some(days) and any each in days { each == day }
 }
 
+pub spec fn are_scene_days(scene_days: Map<Text, List<Size>>, days: [Shoot?]) -> Bool {
+  every id: Text, day: Int { lists_day(scene_days, id, day) == is_on(days, id, day) }
+}
+
 // Returns the days that each scheduled scene is on, in order and once each.
 pub fn Schedule.scene_days(self) -> Map<Text, List<Size>> {
-  claim every id: Text, day: Int { lists_day(result, id, day) == is_on(@days, id, day) }
+  claim are_scene_days(result, @days)
 
   var scene_days = Map<Text, List<Size>>()
   for day, planned in @days {

@@ -1,6 +1,6 @@
 // Finds what's wrong with a schedule that can still be drawn and costed.
 import ./chains { Chains }
-import ./orders { Orders }
+import ./orders
 import ./schedule { Absence, Schedule }
 
 // A diary may run this many days past either end of the calendar. Any further may be a wrong year.
@@ -41,7 +41,6 @@ pub fn find(schedule: Schedule) -> List<Text> {
 fn scene_warnings(schedule: Schedule) -> List<Text> {
   scene_days = schedule.scene_days()
   chains = Chains.of(schedule)
-  orders = Orders.of(schedule)
 
   var warnings = List<Text>()
   for id, _ in schedule.scenes {
@@ -52,7 +51,8 @@ fn scene_warnings(schedule: Schedule) -> List<Text> {
       }
     }
 
-    broken = chains.earlier_scenes(schedule, id).filter(earlier => orders.is_broken(id, earlier))
+    broken = chains.earlier_scenes(schedule, id)
+      .filter(earlier => orders.is_broken(schedule.days, scene_days, id, earlier))
     for earlier in Set.of(broken) {
       warnings.push("scene {id} starts before scene {earlier} is finished")
     }
