@@ -224,10 +224,14 @@ fn schedule_for(production: Production) -> Schedule {
     absences: absences_of(entry.unavailable, first_date),
   })
 
-  unscheduled_scenes = on_no_day(scenes, production.days)
   Schedule(
-    production.title, production.currency, first_date, actors, days, unscheduled_scenes, locations,
-    scenes,
+    title: production.title,
+    currency: production.currency,
+    first_date: first_date,
+    actors: actors,
+    days: days,
+    locations: locations,
+    scenes: scenes,
   )
 }
 
@@ -235,21 +239,6 @@ spec fn are_on_no_day(ids: [Text], scenes: Map<Text, Scene>, entries: [DayEntry]
   every id: Text {
     ids.has(id) == (scenes.has(id) and every entry in entries { not entry.scenes.has(id) })
   }
-}
-
-fn on_no_day(scenes: Map<Text, Scene>, entries: [DayEntry]) -> List<Text> {
-  claim are_on_no_day(result, scenes, entries)
-
-  var scheduled = Set<Text>()
-  for at, entry in entries {
-    invariant every id: Text {
-      scheduled.has(id) == any done in entries[..at] { done.scenes.has(id) }
-    }
-
-    scheduled.extend(entry.scenes)
-  }
-
-  scenes.keys().filter(id => not scheduled.has(id))
 }
 
 spec fn trip_days(member: CastEntry) -> Int { member.contract.travel?.days else 0 }

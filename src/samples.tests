@@ -36,7 +36,7 @@ pub fn scenes_on(days: Str, shut: [Int] = []) -> Schedule {
   ])
 
   shoots = days.words().map<Shoot?>(word => Shoot(letters(word), []))
-  Schedule("Test", "$", first_date(), [], shoots, [], [pier], scenes)
+  Schedule("Test", "$", first_date(), [], shoots, locations: [pier], scenes: scenes)
 }
 
 fn letters(word: Str) -> List<Text> {

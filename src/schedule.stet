@@ -68,20 +68,28 @@ pub spec fn sets_only(location_count: Int, scenes: Map<Text, Scene>) -> Bool {
   }
 }
 
+// The ids are those of just the scenes that are on none of the days.
+spec fn are_unscheduled(ids: [Text], scenes: Map<Text, Scene>, days: [Shoot?]) -> Bool {
+  every id: Text {
+    ids.has(id) == (scenes.has(id) and every day in 0..days.size { not is_on(days, id, day) })
+  }
+}
+
 pub type Schedule {
   pub readonly title: Text,
   pub readonly currency: Text,
   pub readonly first_date: time.Date,
   pub readonly actors: List<Actor>,
   pub readonly days: List<Shoot?>,  // none is a day off
-  pub readonly unscheduled_scenes: List<Text>,
   pub readonly locations: List<Location>,
-  pub readonly scenes: Map<Text, Scene>,  // by id, in the order that they were written
+  pub readonly scenes: Map<Text, Scene>,        // by id, in the order that they were written
+  pub readonly unscheduled_scenes: List<Text>,  // those on no day, in the same order
 }
   // A trip that ran off the calendar would be neither drawn nor paid.
   claim has_room_for_travel(@actors, @days)
   claim casts_only(@actors.size, @days)
   claim sets_only(@locations.size, @scenes)
+  claim are_unscheduled(@unscheduled_scenes, @scenes, @days)
 
   // The chart has a column for each day.
   claim @days.size <= 1830
@@ -92,14 +100,29 @@ pub fn Schedule.new(
   first_date: time.Date,
   take actors: List<Actor>,
   take days: List<Shoot?>,
-  take unscheduled_scenes: List<Text> = [],
   take locations: List<Location> = [],
   take scenes: Map<Text, Scene> = Map(),
 ) -> Schedule {
   proved require has_room_for_travel(actors, days), casts_only(actors.size, days)
   proved require days.size <= 1830, sets_only(locations.size, scenes)
 
-  Schedule { title, currency, first_date, actors, days, unscheduled_scenes, locations, scenes }
+  unscheduled_scenes = find_unscheduled(scenes, days)
+  Schedule { title, currency, first_date, actors, days, locations, scenes, unscheduled_scenes }
+}
+
+fn find_unscheduled(scenes: Map<Text, Scene>, days: [Shoot?]) -> List<Text> {
+  claim are_unscheduled(result, scenes, days)
+
+  var scheduled = Set<Text>()
+  for day, planned in days {
+    invariant every id: Text {
+      scheduled.has(id) == any done in 0..day { is_on(days, id, done) }
+    }
+
+    if planned is some(shoot) { scheduled.extend(shoot.scenes) }
+  }
+
+  scenes.keys().filter(id => not scheduled.has(id))
 }
 
 pub fn Schedule.swap_shoots(edit self, first: Size, second: Size) {
