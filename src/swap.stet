@@ -119,6 +119,13 @@ spec fn may_move(schedule: Schedule, source: Int, target: Int) -> Bool {
     }
 }
 
+// The actor's statuses if the company shoots `days`. Schedule.statuses is claimed to give the same.
+spec fn statuses_on(schedule: Schedule, days: [Shoot?], actor: Int) -> [Status] {
+  require 0 <= actor < schedule.actors.size
+
+  statuses_due(schedule.actors[actor].contract, calls_in(days, actor))
+}
+
 // The day is the working day itself, or part of the trip to it or home from it.
 spec fn is_needed_for(statuses: [Status], work: Int, day: Int) -> Bool {
   require 0 <= work < statuses.size, 0 <= day < statuses.size
@@ -145,7 +152,7 @@ pub fn Swap.is_allowed(
   // Everyone in the scenes that move can get to the set, work, and get home.
   claim if result {
     every actor in 0..schedule.actors.size, day in 0..schedule.days.size {
-      statuses = @applied_to(schedule).statuses(actor)
+      statuses = statuses_on(schedule, swapped(schedule.days, @first, @second), actor)
       if is_needed_for(statuses, @first, day) or is_needed_for(statuses, @second, day) {
         not is_absent(schedule, actor, day)
       }
@@ -155,9 +162,9 @@ pub fn Swap.is_allowed(
   // If anyone works or travels on a date when they're unavailable, they already did so.
   claim if result {
     every actor in 0..schedule.actors.size, day in 0..schedule.days.size {
-      status = @applied_to(schedule).statuses(actor)[day]
+      status = statuses_on(schedule, swapped(schedule.days, @first, @second), actor)[day]
       if is_absent(schedule, actor, day) and status is :work | :travel {
-        status == schedule.statuses(actor)[day]
+        status == statuses_on(schedule, schedule.days, actor)[day]
           and (status == :travel or (day != @first and day != @second))
       }
     }
