@@ -1,4 +1,5 @@
 import ./input
+import ./input/production { Invalid }
 import ./plan { SwapCount }
 
 const example: Str = embed "../examples/salt-harbor.json"
@@ -127,7 +128,7 @@ test "the largest rate that's accepted is charted to the cent, and one more is r
       + `{"date": "2027-03-03", "scenes": []}, {"date": "2027-03-04", "scenes": ["1"]}]}`
   expect chart_of(source)
     .contains(">Swap shooting days 1 and 3 to save $46,116,860,184,273,879.02<")
-  expect chart_of(source.replace(".51", ".52")) fails input.Invalid {
+  expect chart_of(source.replace(".51", ".52")) fails Invalid {
     message: "the rates are too large to add up",
   }
 }

@@ -1,102 +1,18 @@
 // Reads a production's JSON file, and refuses one that could be costed wrongly.
-import json { Json }
 import time
-import unicode
 import ./contract { Contract }
+import ./input/production {
+  CastEntry, Dates, DayEntry, Invalid, LocationEntry, Name, Production, SceneEntry, Terms, decode,
+}
 import ./names { name_key }
 import ./schedule { Absence, Actor, Location, Scene, Schedule, Shoot, casts_only, sets_only }
 
 // About five years. A longer calendar comes from a slip in a year or in the travel days.
 const max_dates = 1830
 
-type Amount = Decimal(2)
-type Rate = Amount where it >= 0, "can't be negative"
-type Days = Int where it >= 1, "must be at least 1"
-type Name = Text where not unicode.trim(it).is_empty(), "can't be blank"
-
-data Production is Json {
-  title: Text = "Cast working days",
-  currency: Text = "$",
-  cheapest_gaps: Bool = false,
-  cast: List<CastEntry>,
-  locations: List<LocationEntry> = [],
-  scenes: List<SceneEntry>,
-  days: List<DayEntry>,
-}
-
-data CastEntry { name: Name, role: Text = "", contract: Terms, unavailable: List<Dates> = [] }
-data LocationEntry { name: Name, unavailable: List<Dates> = [] }
-data SceneEntry { id: Name, cast: List<Text>, location: Name?, after: List<Text> = [] }
-data DayEntry { date: time.Date, scenes: List<Text>, locked: Bool = false }
-data Travel { days: Days, rate: Rate }
-
-data Terms {
-  work_rate: Rate,
-  wait_rate: Rate,
-  travel: Travel?,
-  release_gap: Days?,
-  pays_days_off: Bool = false,
-}
-
-// One date, or an ISO 8601 interval such as 2027-03-01/2027-03-05.
-type Dates { first: time.Date, last: time.Date }
-
-Dates is Shown {
-  fn text(self) -> Text { "{@first}/{@last}" }
-}
-
-Dates is FromText {
-  misfit = "must be a date, or two in order, as in 2027-03-01/2027-03-05"
-
-  fn read(text: Str) -> Dates? {
-    (start, end) = text.cut('/')
-    first = try time.Date.read(start)
-    last = try time.Date.read(end else start)
-    if first <= last { Dates { first, last } } else { none }
-  }
-}
-
-pub data Invalid { message: Text }
-
 pub fn read_schedule(source: [u8]) -> Schedule {
   production = decode(source) catch e { fail Invalid { message: e.public_message() } }
   schedule_for(production)
-}
-
-fn decode(source: [u8]) -> Production {
-  long_rates = find_long_rates(source)
-
-  // A misspelled term would silently change the costs, so unknown fields are refused.
-  production = json.decode_strict<Production>(source) catch e {
-    fail long_rates.first_where(rate => rate.path == e.path) else e
-  }
-
-  if long_rates.first() is some(rate) { fail rate }
-  production
-}
-
-// A Rate goes by its value, so it would take 1.200, which may mean twelve hundred, for 1.20. Any
-// other fault in the file is left to the decoder.
-fn find_long_rates(source: [u8]) -> List<json.Error> {
-  given = json.parse(source) catch _ { return [] }
-
-  var errors = List<json.Error>()
-  for member in given.at("cast").as_list() else json.no_items {
-    terms = member.at("contract")
-    for rate in [terms.at("work_rate"), terms.at("wait_rate"), terms.at("travel").at("rate")] {
-      if rate.value() is :number(written) | :text(written) and has_third_place(written) {
-        errors.push(rate.error("must have at most 2 digits after the point"))
-      }
-    }
-  }
-
-  errors
-}
-
-// It's a number with no exponent, and more than two digits after its point.
-fn has_third_place(written: Str) -> Bool {
-  (_, some(places)) = written.cut('.') else return false
-  places.size > 2 and places.bytes.all(b => b.is_digit()) and json.Number.of(written) is not none
 }
 
 spec fn has_terms(contract: Contract, terms: Terms) -> Bool {
@@ -211,6 +127,7 @@ fn schedule_for(production: Production) -> Schedule {
 
     edit day = days[time.days_between(first_date, entry.date)]
     if day is not none { fail Invalid { message: "{entry.date} is listed twice" } }
+
     day = shoot_of(entry, scenes)
   }
 
@@ -310,6 +227,7 @@ fn scenes_of(production: Production) -> Map<Text, Scene> {
     invariant has_scenes(scenes, production.scenes[..at], production.locations)
 
     if scenes.has(entry.id) { fail Invalid { message: "scene {entry.id} is listed twice" } }
+
     cast = entry.cast.map(name => {
       actors.get(name_key(name))
         else fail Invalid { message: "scene {entry.id} needs \"{name}\", who isn't in the cast" }
@@ -332,6 +250,7 @@ fn positions_of(names: [Name], list: Str) -> Map<Text, Size> {
   for position, name in names {
     key = name_key(name)
     if positions.has(key) { fail Invalid { message: "\"{name}\" is in {list} twice" } }
+
     positions[key] = position
   }
 
@@ -369,6 +288,7 @@ fn shoot_of(entry: DayEntry, scenes: Map<Text, Scene>) -> Shoot {
 
     scene = scenes.get(id)
       else fail Invalid { message: "{entry.date} has scene {id}, which isn't in the scenes" }
+
     parts.extend(scene.cast)
   }
 
