@@ -24,33 +24,50 @@ Options is cli.Cli {
   file as "FILE", out as "-o --out CHART", swaps as "--swaps N", revised as "--revised FILE"
 }
 
-table Trouble | exit_code: u8 {
-  invalid     | 1
-  unreadable  | 2
-  unwritten   | 3
+table Output | noun: Str {
+  chart      | "chart"
+  revised    | "revised schedule"
+  list       | "list"
+}
+
+table Trouble     | exit_code: u8 {
+  invalid         | 1
+  unreadable      | 2
+  would_overwrite | 2
+  unwritten       | 3
 }
 
 data Failure { trouble: Trouble, message: Text }
 
 fn unreadable(cause: io.Error) -> Failure { Failure { trouble: :unreadable, message: "{cause}" } }
 
-fn unwritten(what: Str, cause: io.Error) -> Failure {
-  Failure { trouble: :unwritten, message: "the {what} wasn't written: {cause}" }
+fn would_overwrite(output: Output, what: Str) -> Failure {
+  Failure { trouble: :would_overwrite, message: "the {output.noun} would overwrite {what}" }
+}
+
+fn unwritten(output: Output, cause: io.Error) -> Failure {
+  Failure { trouble: :unwritten, message: "the {output.noun} wasn't written: {cause}" }
+}
+
+fn refuse_output_onto_input(options: Options, output: Output, path: Path?) {
+  out = path else return
+  input_stat = stat_of_input(options) catch e { fail unreadable(e) }
+  output_stat = io.stat(out) catch e { fail unwritten(output, e) }
+  if (input_stat, output_stat) is (some(source), some(target)) and source.is_same_file(target) {
+    fail would_overwrite(output, "the schedule")
+  }
 }
 
 // Standard input is a file too, after `< FILE`.
-fn source_stat(options: Options) -> io.Stat? {
+fn stat_of_input(options: Options) -> io.Stat? {
   if options.file is some(file) { return io.stat(file.path()) }
   if Stdin.stat_file() is :ok(stat) { stat } else { none }
 }
 
-fn check_output(options: Options, what: Str, path: Path?) {
-  out = path else return
-  input_stat = source_stat(options) catch e { fail unreadable(e) }
-  output_stat = io.stat(out) catch e { fail unwritten(what, e) }
-  if (input_stat, output_stat) is (some(source), some(target)) and source.is_same_file(target) {
-    fail Failure { trouble: :unreadable, message: "the {what} would overwrite the schedule" }
-  }
+fn refuse_chart_onto_revised(options: Options) {
+  (some(out), some(revised)) = (options.out, options.revised) else return
+  is_shared = is_one_file(out.path(), revised.path()) catch e { fail unwritten(:revised, e) }
+  if is_shared { fail would_overwrite(:chart, "the revised schedule") }
 }
 
 // Neither file has to exist yet, and either name may be a link to where the other will be saved.
@@ -64,42 +81,37 @@ fn is_one_file(first: Path, second: Path) -> Bool {
   io.is_within(one, other) and io.is_within(other, one)
 }
 
-fn check_outputs(options: Options) {
-  check_output(options, "chart", options.out?.path())
-  check_output(options, "revised schedule", options.revised?.path())
-  (some(out), some(revised)) = (options.out, options.revised) else return
-  is_shared = is_one_file(out.path(), revised.path()) catch e {
-    fail unwritten("revised schedule", e)
-  }
-
-  if is_shared {
-    fail Failure { trouble: :unreadable, message: "the chart would overwrite the revised schedule" }
-  }
-}
-
 // A pipe hides which file the schedule came from, and other schedules matter as much.
-fn check_chart_file(path: Path?) {
-  out = path else return
+fn refuse_chart_onto_any_schedule(options: Options) {
+  out = options.out else return
 
   // Whether a file that can't be read may be replaced is left to the save.
-  is_schedule = sniff.looks_like_schedule(out) catch _ { false }
-  if is_schedule {
-    fail Failure { trouble: :unreadable, message: "the chart would overwrite a schedule" }
-  }
+  is_schedule = sniff.looks_like_schedule(out.path()) catch _ { false }
+  if is_schedule { fail would_overwrite(:chart, "a schedule") }
 }
 
 fn run(options: Options) {
   // A refused run changes no file.
-  claim if fails Failure { trouble: :invalid | :unreadable, .. } { io.save_or_print never called }
+  claim if fails Failure { trouble: :invalid | :unreadable | :would_overwrite, .. } {
+    io.save_or_print never called
+  }
+
   claim never uses files except [files.read, io.save_or_print]
 
-  check_outputs(options)
+  // Naming one file twice is a mistake in the command line, so it's refused before any reading.
+  refuse_output_onto_input(options, :chart, options.out?.path())
+  refuse_output_onto_input(options, :revised, options.revised?.path())
+  refuse_chart_onto_revised(options)
+
   source = io.reader_or_stdin(options.file?.path()).read_all() catch e { fail unreadable(e) }
   schedule = input.read_schedule(source) catch e {
     fail Failure { trouble: :invalid, message: e.message }
   }
 
-  check_chart_file(options.out?.path())
+  // This one only guesses, from how the file begins. It comes last, so that it never hides a
+  // refusal that can say exactly what's wrong.
+  refuse_chart_onto_any_schedule(options)
+
   concerns = warnings.find(schedule)
   for concern in concerns {
     Log.line("cast-days: warning: {system.unquoted_line(concern)}")
@@ -108,17 +120,17 @@ fn run(options: Options) {
   plan = Plan.of(schedule, options.swaps)
   if options.revised is some(file) {
     io.save_or_print(file.path(), add => add(revision.text(source, plan))) catch e {
-      fail unwritten("revised schedule", e)
+      fail unwritten(:revised, e)
     }
   }
 
   if options.out is not none or not options.list {
     image = chart.draw(plan, concerns)
-    io.save_or_print(options.out?.path(), add => add(image)) catch e { fail unwritten("chart", e) }
+    io.save_or_print(options.out?.path(), add => add(image)) catch e { fail unwritten(:chart, e) }
   }
 
   if options.list {
-    io.write_stdout(listing.text(plan)) catch e { fail unwritten("list", e) }
+    io.write_stdout(listing.text(plan)) catch e { fail unwritten(:list, e) }
   }
 }
 
