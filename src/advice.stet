@@ -1,8 +1,7 @@
 // Draws the plan: what moves, what it saves, and the rows that it changes.
 import markup
-import ./bars
-import ./layout { Layout, margin, row_height }
-import ./calendar
+import ./grid { ActorRow, Grid, Totals }
+import ./layout { Layout }
 import ./page { Page }
 import ./plan { Plan }
 import ./row { Row }
@@ -46,42 +45,32 @@ pub fn add_swaps(edit page: Page, plan: Plan) {
     schedule.swap_shoots(step.swap.first, step.swap.second)
   }
 
-  page.add("", height: 16)
+  page.add_space(16)
 }
 
 // Redraws the rows that the whole plan changes. After several swaps, it shows the scenes too.
 pub fn add_changed_rows(edit page: Page, layout: Layout, plan: Plan) {
-  after = plan.revised
   old_rows = plan.given.rows()
-  new_rows = after.rows()
+  new_rows = plan.revised.rows()
   everyone = Row.joined(new_rows)
   changed = List.filled_by<Size>(new_rows.size, actor => actor)
     .filter(actor => new_rows[actor] != old_rows[actor])
 
   is_run = plan.steps.size > 1
-  label = if is_run { "After the swaps" } else { "After the swap" }
-  shoots_height = if is_run { calendar.shoots_height(after) } else { 0 }
-
-  top = page.bottom
-  bottom = top + calendar.dates_height + shoots_height + changed.size * row_height
-  page.add(calendar.columns(layout, after, top, bottom))
-  page.add(highlights(layout, plan, top, bottom))
-  page.add(calendar.dates(layout, after, top), height: calendar.dates_height)
-  page.add("<text class='heading' x='{margin}' y='{page.bottom - 8}'>{label}</text>")
-  if is_run {
-    page.add(calendar.shoots(layout, after, page.bottom), height: shoots_height)
+  grid = Grid {
+    schedule: plan.revised,
+    heading: if is_run { "After the swaps" } else { "After the swap" },
+    tinted_days: plan.changed_days(),
+    shows_scenes: is_run,
+    rows: changed.map(actor => ActorRow {
+      actor,
+      row: new_rows[actor],
+      change: new_rows[actor].total() - old_rows[actor].total(),
+    }),
+    totals: Totals { everyone, change: -plan.saving(), note: "with unchanged rows" },
   }
 
-  page.add(bars.headings(layout, page.bottom - 8))
-  for actor in changed {
-    row = new_rows[actor]
-    change = row.total() - old_rows[actor].total()
-    page.add(bars.actor_row(layout, after, actor, row, page.bottom, change), height: row_height)
-  }
-
-  totals = bars.totals_row(layout, after, everyone, page.bottom, -plan.saving())
-  page.add("<text class='note' x='{margin}' y='{page.bottom + 37}'>with unchanged rows</text>")
-  page.add(totals, height: row_height)
+  grid.add_to(edit page, layout)
 }
 
 fn move(schedule: Schedule, source: Size, target: Size) -> Text {
@@ -97,11 +86,6 @@ fn day_with_scenes(schedule: Schedule, day: Size) -> Text {
 fn scenes_on(schedule: Schedule, day: Size) -> Text {
   shoot = schedule.days[day] else panic("only shooting days are swapped")
   wording.scenes(shoot.scenes)
-}
-
-// Tints the columns of the days whose scenes end up different.
-pub fn highlights(layout: Layout, plan: Plan, top: Int, bottom: Int) -> Html {
-  Html.join(plan.changed_days().map(day => calendar.column(layout, "swapped", day, top, bottom)))
 }
 
 // Joins the tops of the two columns, which begin at `y`.

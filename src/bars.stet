@@ -25,7 +25,7 @@ pub fn actor_row(
   actor: Size,
   row: Row,
   top: Int,
-  change: Int = 0,
+  change: Int,
 ) -> Html {
   // No row is drawn beside another actor's name, or under another schedule's dates.
   proved require schedule.is_row_of(actor, row)
@@ -48,7 +48,7 @@ pub fn totals_row(
   schedule: Schedule,
   everyone: Row,
   top: Int,
-  change: Int = 0,
+  change: Int,
 ) -> Html {
   // The total leaves nobody out, and isn't another schedule's.
   proved require everyone.bands.sum(band => band.cost) == cast_pay(schedule.actors, schedule.days)

@@ -1,8 +1,8 @@
 // Puts the whole chart together as an SVG image.
 import ./advice
-import ./bars
 import ./calendar
-import ./layout { Layout, row_height }
+import ./grid { ActorRow, Grid, Totals }
+import ./layout { Layout }
 import ./legend
 import ./page { Page }
 import ./plan { Plan }
@@ -25,18 +25,14 @@ pub fn draw(plan: Plan, warnings: [Text]) -> Text {
   page.add_line(:summary, summary(schedule, everyone))
   page.add(calendar.months(layout, schedule, page.bottom + 38), height: 44)
 
-  top = page.bottom
-  bottom = top + calendar.dates_height + calendar.shoots_height(schedule) + rows.size * row_height
-  page.add(calendar.columns(layout, schedule, top, bottom))
-  page.add(advice.highlights(layout, plan, top, bottom))
-  page.add(calendar.dates(layout, schedule, top), height: calendar.dates_height)
-  page.add(calendar.shoots(layout, schedule, page.bottom), height: calendar.shoots_height(schedule))
-  page.add(bars.headings(layout, page.bottom - 8))
-  for actor, row in rows {
-    page.add(bars.actor_row(layout, schedule, actor, row, page.bottom), height: row_height)
+  grid = Grid {
+    schedule,
+    tinted_days: plan.changed_days(),
+    rows: List.filled_by(rows.size, actor => ActorRow { actor, row: rows[actor] }),
+    totals: Totals { everyone },
   }
 
-  page.add(bars.totals_row(layout, schedule, everyone, page.bottom), height: row_height)
+  grid.add_to(edit page, layout)
   legend.add_to(edit page)
   for warning in warnings { page.add_line(:warning, "Warning: {warning}.") }
 

@@ -26,5 +26,5 @@ pub fn add_to(edit page: Page) {
   }
 
   page.widen_to(x)
-  page.add("", height: 40)
+  page.add_space(40)
 }

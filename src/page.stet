@@ -22,6 +22,8 @@ pub fn Page.add(edit self, take part: Html, height: Int = 0) {
   @bottom += height
 }
 
+pub fn Page.add_space(edit self, height: Int) { @bottom += height }
+
 pub fn Page.widen_to(edit self, right: Int) { @right = max(@right, right) }
 
 pub fn Page.add_line(edit self, line: Line, text: Str) {
