@@ -1,10 +1,7 @@
 import ./input
 import ./input/production { Invalid }
 import ./plan { SwapCount }
-
-const example: Str = embed "../examples/salt-harbor.json"
-const pier: Str = embed "../test/data/pier.json"
-const seven_days: Str = embed "../test/data/seven-days.json"
+import ./productions { pier, salt_harbor, seven_days }
 
 fn chart_of(source: Str, swaps: SwapCount = 1) -> Text {
   draw(Plan.of(input.read_schedule(source), swaps), [])
@@ -25,7 +22,7 @@ fn cents_in(svg: Str) -> Int {
 fn total_in(row: Str) -> Int { cents_in(between(row, "class='end total'", "\n")[0]) }
 
 test "the totals are the sums of the amounts that are written on the bars" {
-  svg = chart_of(example).cut_text("class='subheading'").0
+  svg = chart_of(salt_harbor).cut_text("class='subheading'").0
   rows = between(svg, `<g class="actor"`, "\n</g>")
   expect rows.size == 8
   for row in rows {
@@ -39,12 +36,12 @@ test "the totals are the sums of the amounts that are written on the bars" {
 }
 
 test "markup in a name is drawn as text" {
-  svg = chart_of(example.replace("Mara Quinn", `<b>A & \u0001B`))
+  svg = chart_of(salt_harbor.replace("Mara Quinn", `<b>A & \u0001B`))
   expect svg.contains(">&lt;b&gt;A &amp; \u{fffd}B</text>")
 }
 
 test "the calendar names its months, numbers its shooting days and marks the locked ones" {
-  svg = chart_of(example)
+  svg = chart_of(salt_harbor)
   months = between(svg, "class='month'", "</text>").filter_map(text => text.cut('>').1)
   expect months == ["Feb", "March 2027"]
 
@@ -57,7 +54,8 @@ test "the calendar names its months, numbers its shooting days and marks the loc
 
 // Worked by hand: Edith stops waiting 6 days at 1,600, and Colm waits 2 more at 490.
 test "the swap says what moves, and redraws just the rows that change" {
-  advice = chart_of(example).cut_text("class='subheading'").1 else panic("there's always advice")
+  advice =
+    chart_of(salt_harbor).cut_text("class='subheading'").1 else panic("there's always advice")
   expect advice.contains(">Swap shooting days 4 and 8 to save $8,620.00<")
   expect advice.contains(">From Thu 4 Mar to Wed 10 Mar: scene 7.<")
   expect advice.contains(">From Wed 10 Mar to Thu 4 Mar: scenes 12A, 15, 22.<")
@@ -100,7 +98,9 @@ test "a plan of one swap is drawn the same, however many were asked for" {
 
 test "the chart says so when no swap helps" {
   svg = chart_of(
-    example.replace(`, "locked": true`, "").replace(`"scenes": ["`, `"locked": true, "scenes": ["`)
+    salt_harbor
+      .replace(`, "locked": true`, "")
+      .replace(`"scenes": ["`, `"locked": true, "scenes": ["`)
   )
   expect svg.contains(">No swap saves money<") and not svg.contains("class='swapped'")
   expect svg.contains(
@@ -135,7 +135,7 @@ test "the largest rate that's accepted is charted to the cent, and one more is r
 
 // Chromium draws this name 214 pixels wide, and it starts 32 from the edge.
 test "a name in Cyrillic capitals ends before the first day" {
-  svg = chart_of(example.replace("Mara Quinn", "МИХАИЛ ЖУЖЕМИШКОВ-ЩУКИН"))
+  svg = chart_of(salt_harbor.replace("Mara Quinn", "МИХАИЛ ЖУЖЕМИШКОВ-ЩУКИН"))
   expect between(svg, "class='day-off' x='", "'")[0].to_int() is some(left) and left >= 32 + 214
 }
 

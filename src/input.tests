@@ -1,13 +1,12 @@
-const sample: Str = embed "../test/data/two-actors.json"
-const pier: Str = embed "../test/data/pier.json"
+import ./productions { pier, two_actors }
 
-fn refusal(old_text: Str, new_text: Str, source: Str = sample) -> Text {
+fn refusal(old_text: Str, new_text: Str, source: Str = two_actors) -> Text {
   _ = read_schedule(source.replace(old_text, new_text)) catch e { return e.message }
   "accepted"
 }
 
 test "days go in date order, with room for travel, and each actor is in a day's cast once" {
-  schedule = read_schedule(sample)
+  schedule = read_schedule(two_actors)
   expect "{schedule.first_date}" == "2027-02-27"
   expect schedule.days
     == [none, Shoot(["1"], [0]), none, Shoot(["1", "2A"], [0, 1], is_locked: true), none]
@@ -16,14 +15,15 @@ test "days go in date order, with room for travel, and each actor is in a day's 
 }
 
 test "the longest trip fits at both ends, whoever it belongs to, and all of it is paid" {
-  source = sample.replace(`"wait_rate": 500`, `"wait_rate": 500, "travel": {"days": 3, "rate": 1}`)
+  source =
+    two_actors.replace(`"wait_rate": 500`, `"wait_rate": 500, "travel": {"days": 3, "rate": 1}`)
   schedule = read_schedule(source)
   expect "{schedule.first_date}" == "2027-02-25" and schedule.days.size == 9
   expect schedule.rows().map(row => row.cost(:travel)) == [600, 100]
 }
 
 test "each term of a contract is read" {
-  expect read_schedule(sample).actors[1] == Actor {
+  expect read_schedule(two_actors).actors[1] == Actor {
     name: "Bo",
     role: "Guard",
     contract: Contract {
@@ -104,7 +104,7 @@ test "a schedule needs a shooting day" {
 }
 
 test "damaged input is read or refused, and never panics" (position: u16, new_byte: u8?) {
-  var source = copy sample.bytes
+  var source = copy two_actors.bytes
   index = Int(position) % source.size
   if new_byte is some(byte) { source[index] = byte } else { source.truncate(index) }
   _ = read_schedule(source) catch _ { return }
@@ -119,7 +119,7 @@ fn with_rate(field: Int, written: Str) -> (Text, Text) {
     ("wait_rate", "8", "cast[1].contract.wait_rate"),
     ("rate", "0.5", "cast[1].contract.travel.rate"),
   ][field]
-  (sample.replace("\"{name}\": {given}", "\"{name}\": {written}"), path)
+  (two_actors.replace("\"{name}\": {given}", "\"{name}\": {written}"), path)
 }
 
 test "a rate is paid as it's written with up to two places, and refused with any more" {
@@ -187,7 +187,7 @@ test "two names are one actor or location just when they have the same letters" 
   listed = "{before}{letters[one][each(0..letters[one].size)]}k"
   named = "{before}{letters[other][each(0..letters[other].size)]}k"
 
-  actor = sample.replace(`"name": "Bo"`, "\"name\": \"{listed}\"")
+  actor = two_actors.replace(`"name": "Bo"`, "\"name\": \"{listed}\"")
   place = pier.replace("The pier", listed)
   outcomes = [
     refusal(`["Bo",`, "[\"{named}\",", actor),

@@ -4,15 +4,13 @@ import server/scenarios {
   CommandResult, check_all_or_nothing, main_host, read_file, read_file_bytes, run_command,
   write_file,
 }
-
-const sample: Str = embed "../test/data/two-actors.json"
-const seven_days: Str = embed "../test/data/seven-days.json"
+import ./productions { anns_shoot, seven_days, travel, two_actors, with_fields }
 
 fn with_tool(scene: fn()) {
   scenarios.run(
     main,
     autostart: false,
-    files: [("in", sample), ("seven", seven_days), ("old.svg", "old"), ("old.json", "old")],
+    files: [("in", two_actors), ("seven", seven_days), ("old.svg", "old"), ("old.json", "old")],
     scene,
   )
 }
@@ -22,7 +20,7 @@ test "the same chart is printed or saved, from a file or standard input" with sc
     printed = run_command("in")
     expect printed.exit_code == 0 and printed.stdout.starts_with("<svg ")
     expect printed.stdout.contains("Over 2 shooting days the cast costs $2,010.10")
-    expect run_command("", input: sample) == printed
+    expect run_command("", input: two_actors) == printed
     expect run_command("in -o old.svg") == CommandResult { stderr: printed.stderr }
     expect read_file("old.svg") == printed.stdout
   })
@@ -44,7 +42,7 @@ test "a clash is marked on the chart, and reported there and on standard error" 
 
 test "a warning is one line, whatever is in a name" with scenarios {
   with_tool(() => {
-    printed = run_command("", input: sample.replace("Bo", `B\no\u001b[8m`))
+    printed = run_command("", input: two_actors.replace("Bo", `B\no\u001b[8m`))
     expect printed.stderr == """
       cast-days: warning: B\\x0ao\\x1b[8m has to travel on 2027-03-01, but is unavailable
       cast-days: warning: B\\x0ao\\x1b[8m has to travel on 2027-03-03, but is unavailable
@@ -65,27 +63,8 @@ test "each kind of trouble has its exit code, and leaves the files alone" with s
     }
 
     expect run_command("in -o nowhere/chart.svg").exit_code == 3
-    expect read_file("in") == sample and read_file("old.svg") == "old"
+    expect read_file("in") == two_actors and read_file("old.svg") == "old"
   })
-}
-
-// Ann Lee works on the first and the last of three shooting days.
-fn plan(
-  second: Str = "2027-03-02",
-  third: Str = "2027-03-03",
-  trip: Int = 0,
-  unavailable: [Str] = [],
-) -> Text {
-  travel = if trip == 0 { "" } else { `, "travel": {"rate": 100, "days": ` + "{trip}}" }
-  diary = unavailable.map(dates => "\"{dates}\"").join(", ")
-  """
-    \{"cast": [\{"name": "Ann Lee", "unavailable": [{diary}],
-      "contract": \{"work_rate": 900, "wait_rate": 450{travel}}}],
-    "scenes": [\{"id": "1", "cast": ["Ann Lee"]}, \{"id": "2", "cast": []},
-      \{"id": "3", "cast": ["Ann Lee"]}],
-    "days": [\{"date": "2027-03-01", "scenes": ["1"]}, \{"date": "{second}", "scenes": ["2"]},
-      \{"date": "{third}", "scenes": ["3"]}]}
-    """
 }
 
 fn too_long(first: Str, last: Str, days: Int) -> CommandResult {
@@ -98,13 +77,13 @@ fn too_long(first: Str, last: Str, days: Int) -> CommandResult {
 
 test "a slip in a year or in the travel days is refused, and no chart is made" with scenarios {
   with_tool(() => {
-    expect run_command("-o old.svg", input: plan(third: "2072-03-03"))
+    expect run_command("-o old.svg", input: anns_shoot().replace("2027-03-03", "2072-03-03"))
       == too_long("2027-03-01", "2072-03-03", 16_440)
-    expect run_command("", input: plan(third: "2072-03-03"))
+    expect run_command("", input: anns_shoot().replace("2027-03-03", "2072-03-03"))
       == too_long("2027-03-01", "2072-03-03", 16_440)
-    expect run_command("-o new.svg", input: plan(second: "9027-03-02"))
+    expect run_command("-o new.svg", input: anns_shoot().replace("2027-03-02", "9027-03-02"))
       == too_long("2027-03-01", "9027-03-02", 2_556_699)
-    expect run_command("", input: plan(trip: 20_000))
+    expect run_command("", input: anns_shoot(terms: travel(20_000, "100")))
       == too_long("1972-05-28", "2081-12-04", 40_003)
     expect read_file("old.svg") == "old" and read_file("new.svg") is none
   })
@@ -112,17 +91,19 @@ test "a slip in a year or in the travel days is refused, and no chart is made" w
 
 test "the calendar may have 1830 dates, counting the room for travel" with scenarios {
   with_tool(() => {
-    expect run_command("-o new.svg", input: plan(third: "2032-03-01", trip: 1)) == CommandResult {}
+    source = anns_shoot(terms: travel(1, "100"))
+    expect run_command("-o new.svg", input: source.replace("2027-03-03", "2032-03-01"))
+      == CommandResult {}
     expect read_file("new.svg") is some(chart) and chart.contains(">March 2032</text>")
-    expect run_command("-o old.svg", input: plan(third: "2032-03-02", trip: 1))
+    expect run_command("-o old.svg", input: source.replace("2027-03-03", "2032-03-02"))
       == too_long("2027-02-28", "2032-03-03", 1831)
   })
 }
 
 test "an unavailable date in the wrong year is reported, and the advice stays" with scenarios {
   with_tool(() => {
-    warning = "Ann Lee is unavailable on 2026-03-02, which is far from the shoot"
-    printed = run_command("", input: plan(unavailable: ["2026-03-02"]))
+    warning = "Ann is unavailable on 2026-03-02, which is far from the shoot"
+    printed = run_command("", input: anns_shoot(unavailable: ["2026-03-02"]))
     expect printed.exit_code == 0 and printed.stderr == "cast-days: warning: {warning}\n"
     expect printed.stdout.contains(">Warning: {warning}.<")
     expect printed.stdout.contains(">Swap shooting days 1 and 2 to save $450.00<")
@@ -133,13 +114,14 @@ test "the first far-off entry is named, the rest are counted, and nearer ones pa
   with_tool(() => {
     // The calendar is 2027-02-27 to 2027-03-05, so the two spans are just 180 days from it.
     edges = ["2026-01-01/2026-08-31", "2027-09-01/2028-12-31", "2027-09-02"]
-    expect run_command("-o new.svg", input: plan(trip: 2, unavailable: edges)) == CommandResult {
-      stderr: "cast-days: warning: Ann Lee is unavailable on 2027-09-02, which is far from the shoot\n",
-    }
+    expect run_command("-o new.svg", input: anns_shoot(terms: travel(2, "100"), unavailable: edges))
+      == CommandResult {
+        stderr: "cast-days: warning: Ann is unavailable on 2027-09-02, which is far from the shoot\n",
+      }
 
     several = ["2027-04-01", "2028-03-01/2028-03-05", "2026-09-01", "2026-03-02"]
-    expect run_command("-o new.svg", input: plan(unavailable: several)) == CommandResult {
-      stderr: "cast-days: warning: Ann Lee is unavailable on 2028-03-01/2028-03-05 and 2 more, which are far from the shoot\n",
+    expect run_command("-o new.svg", input: anns_shoot(unavailable: several)) == CommandResult {
+      stderr: "cast-days: warning: Ann is unavailable on 2028-03-01/2028-03-05 and 2 more, which are far from the shoot\n",
     }
   })
 }
@@ -175,11 +157,6 @@ test "--list prints the plan, and the chart is made only with -o" with scenarios
     expect run_command("--swaps 2 --list -o new.svg", input: seven_days) == listed
     expect read_file("new.svg") == run_command("--swaps 2", input: seven_days).stdout
   })
-}
-
-// Adds fields to the scene with this id.
-fn with_fields(source: Str, id: Str, fields: Str) -> Text {
-  source.replace("\"id\": \"{id}\"", "\"id\": \"{id}\", {fields}")
 }
 
 test "a plan keeps its scenes in order, and an unknown scene is refused" with scenarios {
@@ -231,14 +208,7 @@ test "a plan goes round an actor's and a location's unavailable dates" with scen
 test "no swap is listed if the only one would move a scene whose order stays broken"
     with scenarios {
   with_tool(() => {
-    source = """
-      \{"cast": [\{"name": "Ann", "contract": \{"work_rate": 900, "wait_rate": 450}}],
-      "scenes": [\{"id": "1", "cast": ["Ann"]}, \{"id": "2", "cast": [], "after": ["4"]},
-        \{"id": "3", "cast": ["Ann"]}, \{"id": "4", "cast": []}],
-      "days": [\{"date": "2027-03-01", "scenes": ["1", "4"], "locked": true},
-        \{"date": "2027-03-02", "scenes": ["2"]}, \{"date": "2027-03-03", "scenes": ["3"]},
-        \{"date": "2027-03-04", "scenes": ["4"], "locked": true}]}
-      """
+    source = anns_shoot("1* 2 3* 4", "1,4! 2 3 4!", after: [("2", "4")])
     expect run_command("--swaps 5 --list", input: source) == CommandResult {
       stdout: "Now: $2,250.00\nNo swap saves money\n",
       stderr: "cast-days: warning: scene 2 starts before scene 4 is finished\n",
@@ -248,15 +218,14 @@ test "no swap is listed if the only one would move a scene whose order stays bro
 
 test "other trouble may stay, and an order on one date or on none stops nothing" with scenarios {
   with_tool(() => {
-    source = """
-      \{"currency": "£", "locations": [\{"name": "The pier", "unavailable": ["2027-03-01"]}],
-      "cast": [\{"name": "Ann", "contract": \{"work_rate": 900, "wait_rate": 450.5}}],
-      "scenes": [\{"id": "1", "cast": ["Ann"], "location": "The pier"},
-        \{"id": "2", "cast": [], "after": ["9"]}, \{"id": "3", "cast": ["Ann"], "after": ["1"]},
-        \{"id": "4", "cast": [], "after": ["3"]}, \{"id": "9", "cast": []}],
-      "days": [\{"date": "2027-03-01", "scenes": ["1"], "locked": true},
-        \{"date": "2027-03-02", "scenes": ["2"]}, \{"date": "2027-03-03", "scenes": ["4", "3"]}]}
-      """
+    unplaced = anns_shoot(
+      "1* 2 3* 4 9",
+      "1! 2 4,3",
+      after: [("2", "9"), ("3", "1"), ("4", "3")],
+      wait_rate: "450.5",
+      fields: `"currency": "£", "locations": [{"name": "The pier", "unavailable": ["2027-03-01"]}]`,
+    )
+    source = with_fields(unplaced, "1", `"location": "The pier"`)
     expect run_command("--list", input: source) == CommandResult {
       stdout: """
         Now: £2,250.50
@@ -333,14 +302,22 @@ test "whatever fails, the revised schedule is the old one or the new one" with s
   with_tool(() => check_all_or_nothing("seven --swaps 2 --list --revised old.json"))
 }
 
+const cheapest_gaps = `"cheapest_gaps": true`
+
+// Going home and back costs $800, and is allowed in a gap of three days.
+const may_go_home = `"release_gap": 3, ` + travel(1, "400")
+
 // Ann works on either side of a four-day Easter break.
-const easter = """
-  \{"cheapest_gaps": true,
-  "cast": [\{"name": "Ann", "contract": \{"work_rate": 900, "wait_rate": 300, "release_gap": 3,
-    "travel": \{"days": 1, "rate": 400}}}],
-  "scenes": [\{"id": "1", "cast": ["Ann"]}, \{"id": "2", "cast": ["Ann"]}],
-  "days": [\{"date": "2027-03-25", "scenes": ["1"]}, \{"date": "2027-03-30", "scenes": ["2"]}]}
-  """
+fn easter(fields: Str = cheapest_gaps) -> Text {
+  anns_shoot(
+    "1* 2*",
+    "1 _ _ _ _ 2",
+    start: 25,
+    wait_rate: "300",
+    terms: may_go_home,
+    fields: fields,
+  )
+}
 
 fn no_swap(total: Str, stderr: Str = "") -> CommandResult {
   CommandResult { stdout: "Now: {total}\nNo swap saves money\n", stderr }
@@ -348,23 +325,22 @@ fn no_swap(total: Str, stderr: Str = "") -> CommandResult {
 
 test "cheapest_gaps holds an actor over a break, and is false if it's left out" with scenarios {
   with_tool(() => {
-    expect run_command("--list", input: easter) == no_swap("$2,600.00")
-    expect run_command("", input: easter).stdout
+    expect run_command("--list", input: easter()) == no_swap("$2,600.00")
+    expect run_command("", input: easter()).stdout
       .contains(">Held on a day off, unpaid: 4 days from Fri 26 Mar, $0.00<")
 
-    turned_off = easter.replace("true", "false")
+    turned_off = easter(`"cheapest_gaps": false`)
     expect run_command("--list", input: turned_off) == no_swap("$3,400.00")
-    expect run_command("", input: easter.replace(`"cheapest_gaps": true,`, ""))
-      == run_command("", input: turned_off)
+    expect run_command("", input: easter(fields: "")) == run_command("", input: turned_off)
   })
 }
 
 test "a cheapest_gaps that isn't true or false is refused, as a lock is" with scenarios {
   with_tool(() => {
     for value in [`"yes"`, `"true"`, "1", "null"] {
-      lock = run_command("--list", input: easter.replace(`["1"]`, `["1"], "locked": ` + value))
+      lock = run_command("--list", input: easter().replace(`["1"]`, `["1"], "locked": ` + value))
       expect lock.exit_code == 1
-      expect run_command("--list", input: easter.replace("true", value)) == CommandResult {
+      expect run_command("--list", input: easter(`"cheapest_gaps": ` + value)) == CommandResult {
         exit_code: 1,
         stderr: lock.stderr.replace("days[0].locked", "cheapest_gaps"),
       }
@@ -387,25 +363,16 @@ test "each actor takes their own cheaper way over paid days off, to the cent" wi
   })
 }
 
-// Ann works on some dates in March, which are locked, and the company shoots without her on others.
-fn march(wait_rate: Int, work: [Int], others: [Int], unavailable: Str = "") -> Text {
-  days = work.map(day => march_day(day, `"scenes": ["1"], "locked": true`))
-    + others.map(day => march_day(day, `"scenes": []`))
-  """
-    \{"cheapest_gaps": true, "cast": [\{"name": "Ann", "unavailable": [{unavailable}],
-      "contract": \{"work_rate": 900, "wait_rate": {wait_rate}, "release_gap": 3,
-        "travel": \{"days": 1, "rate": 400}}}],
-    "scenes": [\{"id": "1", "cast": ["Ann"]}], "days": [{days.join(", ")}]}
-    """
-}
-
-fn march_day(day: Int, fields: Str) -> Text {
-  "\{\"date\": \"2027-03-{day.zero_pad(2)}\", {fields}}"
-}
-
 test "each of an actor's gaps is decided by itself" with scenarios {
   with_tool(() => {
-    source = march(wait_rate: 300, work: [4, 9, 15], others: [5, 8, 10, 11, 12])
+    source = anns_shoot(
+      "1*",
+      "1! . _ _ . 1! . . . _ _ 1!",
+      start: 4,
+      wait_rate: "300",
+      terms: may_go_home,
+      fields: cheapest_gaps,
+    )
     expect run_command("--list", input: source) == no_swap("$4,900.00")
   })
 }
@@ -413,7 +380,14 @@ test "each of an actor's gaps is decided by itself" with scenarios {
 test "a tie goes home on an unavailable date, and only a trip that's made is warned of"
     with scenarios {
   with_tool(() => {
-    tied = march(wait_rate: 200, work: [1, 8], others: [2, 3, 4, 5], unavailable: `"2027-03-02"`)
+    tied = anns_shoot(
+      "1*",
+      "1! . . . . _ _ 1!",
+      wait_rate: "200",
+      terms: may_go_home,
+      unavailable: ["2027-03-02"],
+      fields: cheapest_gaps,
+    )
     warning = "cast-days: warning: Ann has to travel on 2027-03-02, but is unavailable\n"
     expect run_command("--list", input: tied) == no_swap("$3,400.00", stderr: warning)
     expect run_command("--list", input: tied.replace(": 200,", ": 199.99,")) == no_swap("$3,399.96")
@@ -452,14 +426,6 @@ test "a plan follows the cheaper ways, and the revised schedule keeps the field"
   })
 }
 
-// Ann works on the first and the last of three shooting days, and the first is locked.
-const three_days = """
-  \{"cast": [\{"name": "Ann", "contract": \{"work_rate": 900, "wait_rate": 450.50}}],
-  "scenes": [\{"id": "1", "cast": ["Ann"]}, \{"id": "2", "cast": []}, \{"id": "3", "cast": ["Ann"]}],
-  "days": [\{"date": "2027-03-01", "scenes": ["1"], "locked": true},
-    \{"date": "2027-03-02", "scenes": ["2"]}, \{"date": "2027-03-03", "scenes": ["3"]}]}
-  """
-
 fn refusal(exit_code: u8, message: Str) -> CommandResult {
   CommandResult { exit_code, stderr: "cast-days: {message}\n" }
 }
@@ -467,14 +433,15 @@ fn refusal(exit_code: u8, message: Str) -> CommandResult {
 test "a chart replaces a chart, but not a schedule that's piped in or any other" with scenarios {
   with_tool(() => {
     spared = refusal(2, "the chart would overwrite a schedule")
+    source = anns_shoot(days: "1! 2 3", wait_rate: "450.50")
     other = "\u{feff}\n  {seven_days}"
-    write_file("plan.json", three_days)
+    write_file("plan.json", source)
     write_file("other.json", other)
     write_file("chart.svg", "<svg xmlns=\"http://www.w3.org/2000/svg\"/>\n")
 
-    expect run_command("-o plan.json", input: three_days) == spared
+    expect run_command("-o plan.json", input: source) == spared
     expect run_command("plan.json --list -o other.json") == spared
-    expect read_file("plan.json") == three_days and read_file("other.json") == other
+    expect read_file("plan.json") == source and read_file("other.json") == other
     expect run_command("plan.json --list -o chart.svg") == CommandResult {
       stdout: """
         Now: $2,250.50
@@ -502,17 +469,18 @@ fn encoded(text: Str, encoding: Encoding) -> List<u8> {
 test "the chart replaces a file just when its text doesn't begin with a brace" with scenarios {
   encoding = each(Encoding.all)
   space = each("", "\r\n\t ", "\u{a0}\u{3000}".repeat(2000))
-  text = each(three_days, "\{", "\{ not JSON", "", "[\{}]", "<svg>\{", "\u{7b7b}")
+  source = anns_shoot()
+  text = each(source, "\{", "\{ not JSON", "", "[\{}]", "<svg>\{", "\u{7b7b}")
   old_file = encoded("{space}{text}", encoding)
   with_tool(() => {
     write_file("out", old_file)
-    answer = run_command("-o out --revised old.json", input: three_days)
+    answer = run_command("-o out --revised old.json", input: source)
     if text.starts_with("\{") {
       expect answer == refusal(2, "the chart would overwrite a schedule")
       expect read_file_bytes("out") == old_file and read_file("old.json") == "old"
     } else {
       expect answer == CommandResult {}
-        and read_file("out") == run_command("", input: three_days).stdout
+        and read_file("out") == run_command("", input: source).stdout
     }
   })
 }
@@ -525,7 +493,7 @@ test "any other refusal keeps its words when -o names a schedule" with scenarios
       == refusal(2, "the chart would overwrite the revised schedule")
     expect run_command("x -o seven") == refusal(2, `"x": no such file or folder`)
     expect run_command("-o seven", input: "\{}") == refusal(1, `"cast": is needed`)
-    expect read_file("in") == sample and read_file("seven") == seven_days
+    expect read_file("in") == two_actors and read_file("seven") == seven_days
   })
 }
 
@@ -535,25 +503,16 @@ test "a file that can't be read isn't taken for a schedule" with scenarios {
       with Fs, Disk, FileInfo, FileControl = edit disk { file_details.chmod("seven", 0o200) }
     })
 
-    expect run_command("-o seven", input: three_days) == CommandResult {}
+    expect run_command("-o seven", input: anns_shoot()) == CommandResult {}
   })
 }
 
 test "a rate of 1.200 is refused, and not paid as 1.20" with scenarios {
   with_tool(() => {
-    expect run_command("--list", input: three_days.replace("900", "1.200"))
+    expect run_command("--list", input: anns_shoot(work_rate: "1.200"))
       == refusal(1, `"cast[0].contract.work_rate": must have at most 2 digits after the point`)
   })
 }
-
-// Scene 4 is after 3, which is after 2 and has no day.
-const unscheduled_link = """
-  \{"cast": [\{"name": "Ann", "contract": \{"work_rate": 900, "wait_rate": 450}}],
-  "scenes": [\{"id": "1", "cast": ["Ann"]}, \{"id": "2", "cast": []},
-    \{"id": "3", "cast": [], "after": ["2"]}, \{"id": "4", "cast": ["Ann"], "after": ["3"]}],
-  "days": [\{"date": "2027-03-01", "scenes": ["1"], "locked": true},
-    \{"date": "2027-03-02", "scenes": ["2"]}, \{"date": "2027-03-03", "scenes": ["4"]}]}
-  """
 
 fn on_no_day(ids: [Str]) -> Text {
   ids
@@ -563,22 +522,16 @@ fn on_no_day(ids: [Str]) -> Text {
 
 test "no swap leaves a scene that's on no day without a possible date" with scenarios {
   with_tool(() => {
-    expect run_command("--list", input: unscheduled_link)
-      == no_swap("$2,250.00", stderr: on_no_day(["3"]))
+    source = anns_shoot("1* 2 3 4*", "1! 2 4", after: [("3", "2"), ("4", "3")])
+    expect run_command("--list", input: source) == no_swap("$2,250.00", stderr: on_no_day(["3"]))
   })
 }
 
 test "an order passes through several such scenes, and is saved as it was written" with scenarios {
   with_tool(() => {
-    source = """
-      \{"cast": [\{"name": "Ann", "contract": \{"work_rate": 900, "wait_rate": 450}}],
-      "scenes": [\{"id": "1", "cast": ["Ann"]}, \{"id": "2", "cast": []},
-        \{"id": "3A", "cast": [], "after": ["2"]}, \{"id": "3B", "cast": [], "after": ["3A"]},
-        \{"id": "4", "cast": ["Ann"], "after": ["3B"]}, \{"id": "5", "cast": []}],
-      "days": [\{"date": "2027-03-01", "scenes": ["1"], "locked": true},
-        \{"date": "2027-03-02", "scenes": ["2"]}, \{"date": "2027-03-03", "scenes": ["5"]},
-        \{"date": "2027-03-04", "scenes": ["4"]}]}
-      """
+    scenes = "1* 2 3A 3B 4* 5"
+    after: List<(Str, Str)> = [("3A", "2"), ("3B", "3A"), ("4", "3B")]
+    source = anns_shoot(scenes, "1! 2 5 4", after: after)
     expect run_command("--list --swaps 10 --revised new.json", input: source) == CommandResult {
       stdout: """
         Now: $2,700.00
@@ -589,21 +542,20 @@ test "an order passes through several such scenes, and is saved as it was writte
       stderr: on_no_day(["3A", "3B"]),
     }
 
-    wanted = source.replace(`["5"]},`, `["4"]},`).replace(`["4"]}]`, `["5"]}]`)
+    wanted = anns_shoot(scenes, "1! 2 4 5", after: after)
     expect read_file("new.json") is some(saved) and json.equals(saved, wanted)
   })
 }
 
 test "a broken order through a circle of such scenes is warned of" with scenarios {
   with_tool(() => {
-    source = """
-      \{"cast": [\{"name": "Ann", "contract": \{"work_rate": 900, "wait_rate": 450}}],
-      "scenes": [\{"id": "1", "cast": ["Ann"]}, \{"id": "2", "cast": []},
-        \{"id": "3", "cast": [], "after": ["6", "4"]}, \{"id": "4", "cast": ["Ann"], "after": ["3"]},
-        \{"id": "6", "cast": [], "after": ["3", "2"]}],
-      "days": [\{"date": "2027-03-01", "scenes": ["1"], "locked": true},
-        \{"date": "2027-03-02", "scenes": ["4"]}, \{"date": "2027-03-03", "scenes": ["2"]}]}
-      """
+    source = anns_shoot("1* 2 3 4* 6", "1! 4 2", after: [
+      ("3", "6"),
+      ("3", "4"),
+      ("4", "3"),
+      ("6", "3"),
+      ("6", "2"),
+    ])
     broken = "cast-days: warning: scene 4 starts before scene 2 is finished\n"
     expect run_command("--list", input: source)
       == no_swap("$1,800.00", stderr: on_no_day(["3", "6"]) + broken)
@@ -635,15 +587,6 @@ test "Turkish names are matched in capitals, and two that differ only by a dot a
   })
 }
 
-// Ann works on the first and the last of four shooting days.
-const four_days = """
-  \{"cast": [\{"name": "Ann", "contract": \{"work_rate": 900, "wait_rate": 450}}],
-  "scenes": [\{"id": "1", "cast": ["Ann"]}, \{"id": "2", "cast": []}, \{"id": "3", "cast": []},
-    \{"id": "4", "cast": ["Ann"]}],
-  "days": [\{"date": "2027-03-01", "scenes": ["1"]}, \{"date": "2027-03-02", "scenes": ["2"]},
-    \{"date": "2027-03-03", "scenes": ["3"]}, \{"date": "2027-03-04", "scenes": ["4"]}]}
-  """
-
 fn one_swap(now: Str, dates: Str, saving: Str, after: Str) -> CommandResult {
   CommandResult {
     stdout: "Now: {now}\n1. Swap {dates} to save {saving}\nAfter: {after}, saving {saving}\n",
@@ -672,7 +615,7 @@ test "in one gap, each actor is released or held by their own contract" with sce
 
 test "of two swaps that save the same, the earlier is listed" with scenarios {
   with_tool(() => {
-    write_file("plan.json", four_days)
+    write_file("plan.json", anns_shoot("1* 2 3 4*", "1 2 3 4"))
     expect run_command("plan.json --list")
       == one_swap("$2,700.00", "2027-03-01 and 2027-03-03", "$900.00", after: "$1,800.00")
   })
@@ -681,8 +624,9 @@ test "of two swaps that save the same, the earlier is listed" with scenarios {
 test "a swap may hold an actor on an unavailable date, but not have them work or travel on it"
     with scenarios {
   with_tool(() => {
-    terms = `450, "travel": {"days": 1, "rate": 100}}, "unavailable": ["2027-03-02"]`
-    write_file("plan.json", four_days.replace("450}", terms))
+    source =
+      anns_shoot("1* 2 3 4*", "1 2 3 4", terms: travel(1, "100"), unavailable: ["2027-03-02"])
+    write_file("plan.json", source)
     expect run_command("plan.json --list --swaps 5")
       == one_swap("$2,900.00", "2027-03-03 and 2027-03-04", "$450.00", after: "$2,450.00")
   })
@@ -691,13 +635,7 @@ test "a swap may hold an actor on an unavailable date, but not have them work or
 test "a listed day with no scenes is paid and swapped, at rates written in other ways"
     with scenarios {
   with_tool(() => {
-    source = """
-      \{"cast": [\{"name": "Ann", "contract": \{"work_rate": 1.200e3, "wait_rate": "450.5"}}],
-      "scenes": [\{"id": "1", "cast": ["Ann"]}, \{"id": "2", "cast": []}, \{"id": "3", "cast": ["Ann"]}],
-      "days": [\{"date": "2027-03-06", "scenes": ["1"], "locked": true},
-        \{"date": "2027-03-07", "scenes": []}, \{"date": "2027-03-08", "scenes": ["2"]},
-        \{"date": "2027-03-09", "scenes": ["3"]}]}
-      """
+    source = anns_shoot(days: "1! . 2 3", start: 6, work_rate: "1.200e3", wait_rate: `"450.5"`)
     write_file("plan.json", source)
     expect run_command("plan.json --list")
       == one_swap("$3,301.00", "2027-03-07 and 2027-03-09", "$901.00", after: "$2,400.00")
@@ -706,15 +644,14 @@ test "a listed day with no scenes is paid and swapped, at rates written in other
 
 test "the two ways through a gap are compared at the largest rate that's accepted" with scenarios {
   with_tool(() => {
-    source = """
-      \{"cheapest_gaps": true,
-      "cast": [\{"name": "Ann", "contract": \{"work_rate": 0, "wait_rate": "13176245766935393.01",
-        "release_gap": 3, "travel": \{"days": 1, "rate": 1}}}],
-      "scenes": [\{"id": "1", "cast": ["Ann"]}, \{"id": "2", "cast": ["Ann"]}],
-      "days": [\{"date": "2027-03-01", "scenes": ["1"], "locked": true},
-        \{"date": "2027-03-02", "scenes": []}, \{"date": "2027-03-03", "scenes": []},
-        \{"date": "2027-03-04", "scenes": []}, \{"date": "2027-03-05", "scenes": ["2"]}]}
-      """
+    source = anns_shoot(
+      "1* 2*",
+      "1! . . . 2",
+      work_rate: "0",
+      wait_rate: `"13176245766935393.01"`,
+      terms: `"release_gap": 3, ` + travel(1, "1"),
+      fields: cheapest_gaps,
+    )
     write_file("plan.json", source)
     expect run_command("plan.json --list")
       == one_swap("$4.00", "2027-03-02 and 2027-03-05", "$2.00", after: "$2.00")
@@ -738,9 +675,8 @@ fn run_harmlessly(arguments: Str, input: Str = "") -> CommandResult {
 test "a mistake in the schedule is reported before an -o that names another schedule"
     with scenarios {
   with_tool(() => {
-    terms = `450, "travel": {"days": 1, "rate": "1.200"}`
-    write_file("plan.json", four_days.replace("450", terms))
-    write_file("old.json", four_days)
+    write_file("plan.json", anns_shoot("1* 2 3 4*", "1 2 3 4", terms: travel(1, `"1.200"`)))
+    write_file("old.json", anns_shoot("1* 2 3 4*", "1 2 3 4"))
     expect run_harmlessly("plan.json --list -o old.json")
       == refusal(1, `"cast[0].contract.travel.rate": must have at most 2 digits after the point`)
   })
@@ -749,7 +685,7 @@ test "a mistake in the schedule is reported before an -o that names another sche
 test "nothing is listed or saved if the outputs share a name, or the first can't be saved"
     with scenarios {
   with_tool(() => {
-    write_file("plan.json", four_days)
+    write_file("plan.json", anns_shoot("1* 2 3 4*", "1 2 3 4"))
     expect run_harmlessly("plan.json --list -o out --revised ./out")
       == refusal(2, "the chart would overwrite the revised schedule")
     expect run_harmlessly("plan.json --list -o chart.svg --revised nowhere/new.json") == refusal(

@@ -1,7 +1,6 @@
 import ./input
+import ./productions { seven_days }
 import ./samples { actor, local, schedule_of }
-
-const seven_days: Str = embed "../test/data/seven-days.json"
 
 fn plan_of(most_swaps: SwapCount) -> Plan { Plan.of(input.read_schedule(seven_days), most_swaps) }
 

@@ -1,6 +1,5 @@
 import ./input
-
-const example: Str = embed "../examples/salt-harbor.json"
+import ./productions { salt_harbor }
 
 fn plan_for(source: Str) -> Plan { Plan.of(input.read_schedule(source), 10) }
 
@@ -19,6 +18,6 @@ test "only the days' scenes change, and the rest keeps its order and its spellin
 }
 
 test "the revised file reads back as the schedule that the plan leaves" {
-  plan = plan_for(example)
-  expect plan.steps.size == 3 and input.read_schedule(text(example, plan)) == plan.revised
+  plan = plan_for(salt_harbor)
+  expect plan.steps.size == 3 and input.read_schedule(text(salt_harbor, plan)) == plan.revised
 }

@@ -1,31 +1,29 @@
 import ./input
-
-const sample: Str = embed "../test/data/two-actors.json"
-const pier: Str = embed "../test/data/pier.json"
+import ./productions { pier, two_actors }
 
 fn warnings_for(source: Str) -> List<Text> { find(input.read_schedule(source)) }
 
 test "work and travel on an unavailable date are reported, at either end of an absence" {
-  expect warnings_for(sample) == [
+  expect warnings_for(two_actors) == [
     "Bo has to travel on 2027-03-01, but is unavailable",
     "Bo has to travel on 2027-03-03, but is unavailable",
   ]
-  expect warnings_for(sample.replace(`"2027-02-01/2027-03-01", "2027-03-03"`, `"2027-03-02"`))
+  expect warnings_for(two_actors.replace(`"2027-02-01/2027-03-01", "2027-03-03"`, `"2027-03-02"`))
     == ["Bo has to work on 2027-03-02, but is unavailable"]
 }
 
 test "being held through an unavailable date is no clash" {
-  source = sample.replace(`"name": "Zoë",`, `"name": "Zoë", "unavailable": ["2027-03-01"],`)
-  expect warnings_for(source) == warnings_for(sample)
+  source = two_actors.replace(`"name": "Zoë",`, `"name": "Zoë", "unavailable": ["2027-03-01"],`)
+  expect warnings_for(source) == warnings_for(two_actors)
 }
 
 test "a scene that's on no day is reported" {
-  expect warnings_for(sample.replace(`["1", "2A"]`, `["1"]`))
+  expect warnings_for(two_actors.replace(`["1", "2A"]`, `["1"]`))
     == ["scene 2A isn't on any day, so the costs leave it out"]
 }
 
 test "actors' far-off entries follow, in the cast's order, even for an actor who is in no scene" {
-  source = sample
+  source = two_actors
     .replace(`["1", "2A"]`, `["1"]`)
     .replace(`"name": "Zoë",`, `"name": "Zoë", "unavailable": ["9999-12-31", "2027-03-02"],`)
     .replace(`"2027-03-03"`, `"0000-01-01/0000-01-01", "2026-03-03"`)
