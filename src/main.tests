@@ -4,6 +4,7 @@ import server/scenarios {
   CommandResult, check_all_or_nothing, main_host, read_file, read_file_bytes, run_command,
   write_file,
 }
+import ./answers { no_swap, on_no_day, one_swap, refusal, too_long, warned }
 import ./productions { anns_shoot, seven_days, travel, two_actors, with_fields }
 
 fn with_tool(scene: fn()) {
@@ -53,26 +54,13 @@ test "a warning is one line, whatever is in a name" with scenarios {
 
 test "each kind of trouble has its exit code, and leaves the files alone" with scenarios {
   with_tool(() => {
-    expect run_command("-o old.svg", input: "\{}")
-      == CommandResult { exit_code: 1, stderr: "cast-days: \"cast\": is needed\n" }
-    expect run_command("x")
-      == CommandResult { exit_code: 2, stderr: "cast-days: \"x\": no such file or folder\n" }
-    expect run_command("in -o in") == CommandResult {
-      exit_code: 2,
-      stderr: "cast-days: the chart would overwrite the schedule\n",
-    }
+    expect run_command("-o old.svg", input: "\{}") == refusal(1, `"cast": is needed`)
+    expect run_command("x") == refusal(2, `"x": no such file or folder`)
+    expect run_command("in -o in") == refusal(2, "the chart would overwrite the schedule")
 
     expect run_command("in -o nowhere/chart.svg").exit_code == 3
     expect read_file("in") == two_actors and read_file("old.svg") == "old"
   })
-}
-
-fn too_long(first: Str, last: Str, days: Int) -> CommandResult {
-  span = "from {first} to {last}, which is {days} days"
-  CommandResult {
-    exit_code: 1,
-    stderr: "cast-days: the calendar would run {span}, and the most is 1830\n",
-  }
 }
 
 test "a slip in a year or in the travel days is refused, and no chart is made" with scenarios {
@@ -104,7 +92,7 @@ test "an unavailable date in the wrong year is reported, and the advice stays" w
   with_tool(() => {
     warning = "Ann is unavailable on 2026-03-02, which is far from the shoot"
     printed = run_command("", input: anns_shoot(unavailable: ["2026-03-02"]))
-    expect printed.exit_code == 0 and printed.stderr == "cast-days: warning: {warning}\n"
+    expect printed.exit_code == 0 and printed.stderr == warned(warning)
     expect printed.stdout.contains(">Warning: {warning}.<")
     expect printed.stdout.contains(">Swap shooting days 1 and 2 to save $450.00<")
   })
@@ -116,12 +104,14 @@ test "the first far-off entry is named, the rest are counted, and nearer ones pa
     edges = ["2026-01-01/2026-08-31", "2027-09-01/2028-12-31", "2027-09-02"]
     expect run_command("-o new.svg", input: anns_shoot(terms: travel(2, "100"), unavailable: edges))
       == CommandResult {
-        stderr: "cast-days: warning: Ann is unavailable on 2027-09-02, which is far from the shoot\n",
+        stderr: warned("Ann is unavailable on 2027-09-02, which is far from the shoot"),
       }
 
     several = ["2027-04-01", "2028-03-01/2028-03-05", "2026-09-01", "2026-03-02"]
     expect run_command("-o new.svg", input: anns_shoot(unavailable: several)) == CommandResult {
-      stderr: "cast-days: warning: Ann is unavailable on 2028-03-01/2028-03-05 and 2 more, which are far from the shoot\n",
+      stderr: warned(
+        "Ann is unavailable on 2028-03-01/2028-03-05 and 2 more, which are far from the shoot"
+      ),
     }
   })
 }
@@ -174,10 +164,7 @@ test "a plan keeps its scenes in order, and an unknown scene is refused" with sc
     }
 
     expect run_command("--list", input: with_fields(seven_days, "7", `"after": ["44"]`))
-      == CommandResult {
-        exit_code: 1,
-        stderr: "cast-days: scene 7 comes after scene 44, which isn't in the scenes\n",
-      }
+      == refusal(1, "scene 7 comes after scene 44, which isn't in the scenes")
   })
 }
 
@@ -200,7 +187,7 @@ test "a plan goes round an actor's and a location's unavailable dates" with scen
         After: $5,450.00, saving $1,850.00
 
         """,
-      stderr: "cast-days: warning: The pier is unavailable on 2026-03-05, which is far from the shoot\n",
+      stderr: warned("The pier is unavailable on 2026-03-05, which is far from the shoot"),
     }
   })
 }
@@ -209,10 +196,8 @@ test "no swap is listed if the only one would move a scene whose order stays bro
     with scenarios {
   with_tool(() => {
     source = anns_shoot("1* 2 3* 4", "1,4! 2 3 4!", after: [("2", "4")])
-    expect run_command("--swaps 5 --list", input: source) == CommandResult {
-      stdout: "Now: $2,250.00\nNo swap saves money\n",
-      stderr: "cast-days: warning: scene 2 starts before scene 4 is finished\n",
-    }
+    expect run_command("--swaps 5 --list", input: source)
+      == no_swap("$2,250.00", stderr: warned("scene 2 starts before scene 4 is finished"))
   })
 }
 
@@ -226,19 +211,13 @@ test "other trouble may stay, and an order on one date or on none stops nothing"
       fields: `"currency": "£", "locations": [{"name": "The pier", "unavailable": ["2027-03-01"]}]`,
     )
     source = with_fields(unplaced, "1", `"location": "The pier"`)
-    expect run_command("--list", input: source) == CommandResult {
-      stdout: """
-        Now: £2,250.50
-        1. Swap 2027-03-02 and 2027-03-03 to save £450.50
-        After: £1,800.00, saving £450.50
-
-        """,
-      stderr: """
-        cast-days: warning: scene 9 isn't on any day, so the costs leave it out
-        cast-days: warning: scene 1 is on 2027-03-01, but The pier is unavailable
-
-        """,
-    }
+    expect run_command("--list", input: source) == one_swap(
+      "£2,250.50",
+      "2027-03-02 and 2027-03-03",
+      "£450.50",
+      after: "£1,800.00",
+      stderr: on_no_day(["9"]) + warned("scene 1 is on 2027-03-01, but The pier is unavailable"),
+    )
   })
 }
 
@@ -254,14 +233,8 @@ test "the revised schedule carries on from where the plan stopped" with scenario
   with_tool(() => {
     expect run_command("seven --swaps 2 --list --revised new.json -o new.svg")
       == CommandResult { stdout: two_swaps }
-    expect run_command("new.json --swaps 10 --list") == CommandResult {
-      stdout: """
-        Now: $5,100.00
-        1. Swap 2027-03-04 and 2027-03-09 to save $400.00
-        After: $4,700.00, saving $400.00
-
-        """,
-    }
+    expect run_command("new.json --swaps 10 --list")
+      == one_swap("$5,100.00", "2027-03-04 and 2027-03-09", "$400.00", after: "$4,700.00")
   })
 }
 
@@ -275,22 +248,18 @@ test "an empty plan is saved too, and the chart is still printed" with scenarios
 
 test "trouble with the revised schedule has its exit code, and writes nothing" with scenarios {
   with_tool(() => {
-    expect run_command("seven --list --revised ./seven -o old.svg") == CommandResult {
-      exit_code: 2,
-      stderr: "cast-days: the revised schedule would overwrite the schedule\n",
-    }
+    expect run_command("seven --list --revised ./seven -o old.svg")
+      == refusal(2, "the revised schedule would overwrite the schedule")
 
     for name in ["old.svg", "new.svg"] {
-      expect run_command("seven -o {name} --revised ./{name}") == CommandResult {
-        exit_code: 2,
-        stderr: "cast-days: the chart would overwrite the revised schedule\n",
-      }
+      expect run_command("seven -o {name} --revised ./{name}")
+        == refusal(2, "the chart would overwrite the revised schedule")
     }
 
-    expect run_command("seven --list -o old.svg --revised nowhere/new.json") == CommandResult {
-      exit_code: 3,
-      stderr: "cast-days: the revised schedule wasn't written: \"nowhere/new.json\": no such file or folder\n",
-    }
+    expect run_command("seven --list -o old.svg --revised nowhere/new.json") == refusal(
+      3,
+      `the revised schedule wasn't written: "nowhere/new.json": no such file or folder`,
+    )
 
     expect run_command("--revised old.json -o old.svg", input: "\{}").exit_code == 1
     expect read_file("seven") == seven_days and read_file("new.svg") is none
@@ -317,10 +286,6 @@ fn easter(fields: Str = cheapest_gaps) -> Text {
     terms: may_go_home,
     fields: fields,
   )
-}
-
-fn no_swap(total: Str, stderr: Str = "") -> CommandResult {
-  CommandResult { stdout: "Now: {total}\nNo swap saves money\n", stderr }
 }
 
 test "cheapest_gaps holds an actor over a break, and is false if it's left out" with scenarios {
@@ -388,7 +353,7 @@ test "a tie goes home on an unavailable date, and only a trip that's made is war
       unavailable: ["2027-03-02"],
       fields: cheapest_gaps,
     )
-    warning = "cast-days: warning: Ann has to travel on 2027-03-02, but is unavailable\n"
+    warning = warned("Ann has to travel on 2027-03-02, but is unavailable")
     expect run_command("--list", input: tied) == no_swap("$3,400.00", stderr: warning)
     expect run_command("--list", input: tied.replace(": 200,", ": 199.99,")) == no_swap("$3,399.96")
   })
@@ -426,10 +391,6 @@ test "a plan follows the cheaper ways, and the revised schedule keeps the field"
   })
 }
 
-fn refusal(exit_code: u8, message: Str) -> CommandResult {
-  CommandResult { exit_code, stderr: "cast-days: {message}\n" }
-}
-
 test "a chart replaces a chart, but not a schedule that's piped in or any other" with scenarios {
   with_tool(() => {
     spared = refusal(2, "the chart would overwrite a schedule")
@@ -442,14 +403,8 @@ test "a chart replaces a chart, but not a schedule that's piped in or any other"
     expect run_command("-o plan.json", input: source) == spared
     expect run_command("plan.json --list -o other.json") == spared
     expect read_file("plan.json") == source and read_file("other.json") == other
-    expect run_command("plan.json --list -o chart.svg") == CommandResult {
-      stdout: """
-        Now: $2,250.50
-        1. Swap 2027-03-02 and 2027-03-03 to save $450.50
-        After: $1,800.00, saving $450.50
-
-        """,
-    }
+    expect run_command("plan.json --list -o chart.svg")
+      == one_swap("$2,250.50", "2027-03-02 and 2027-03-03", "$450.50", after: "$1,800.00")
   })
 }
 
@@ -514,12 +469,6 @@ test "a rate of 1.200 is refused, and not paid as 1.20" with scenarios {
   })
 }
 
-fn on_no_day(ids: [Str]) -> Text {
-  ids
-    .map(id => "cast-days: warning: scene {id} isn't on any day, so the costs leave it out\n")
-    .join("")
-}
-
 test "no swap leaves a scene that's on no day without a possible date" with scenarios {
   with_tool(() => {
     source = anns_shoot("1* 2 3 4*", "1! 2 4", after: [("3", "2"), ("4", "3")])
@@ -532,15 +481,14 @@ test "an order passes through several such scenes, and is saved as it was writte
     scenes = "1* 2 3A 3B 4* 5"
     after: List<(Str, Str)> = [("3A", "2"), ("3B", "3A"), ("4", "3B")]
     source = anns_shoot(scenes, "1! 2 5 4", after: after)
-    expect run_command("--list --swaps 10 --revised new.json", input: source) == CommandResult {
-      stdout: """
-        Now: $2,700.00
-        1. Swap 2027-03-03 and 2027-03-04 to save $450.00
-        After: $2,250.00, saving $450.00
-
-        """,
-      stderr: on_no_day(["3A", "3B"]),
-    }
+    expect run_command("--list --swaps 10 --revised new.json", input: source)
+      == one_swap(
+        "$2,700.00",
+        "2027-03-03 and 2027-03-04",
+        "$450.00",
+        after: "$2,250.00",
+        stderr: on_no_day(["3A", "3B"]),
+      )
 
     wanted = anns_shoot(scenes, "1! 2 4 5", after: after)
     expect read_file("new.json") is some(saved) and json.equals(saved, wanted)
@@ -556,7 +504,7 @@ test "a broken order through a circle of such scenes is warned of" with scenario
       ("6", "3"),
       ("6", "2"),
     ])
-    broken = "cast-days: warning: scene 4 starts before scene 2 is finished\n"
+    broken = warned("scene 4 starts before scene 2 is finished")
     expect run_command("--list", input: source)
       == no_swap("$1,800.00", stderr: on_no_day(["3", "6"]) + broken)
   })
@@ -585,12 +533,6 @@ test "Turkish names are matched in capitals, and two that differ only by a dot a
       """
     expect run_command("--list", input: doubled) == refusal(1, `"Sila" is in the cast twice`)
   })
-}
-
-fn one_swap(now: Str, dates: Str, saving: Str, after: Str) -> CommandResult {
-  CommandResult {
-    stdout: "Now: {now}\n1. Swap {dates} to save {saving}\nAfter: {after}, saving {saving}\n",
-  }
 }
 
 test "in one gap, each actor is released or held by their own contract" with scenarios {
