@@ -5,6 +5,33 @@ fn refusal(old_text: Str, new_text: Str, source: Str = two_actors) -> Text {
   "accepted"
 }
 
+// The sample, with one of its rates written another way, and that field's path.
+fn with_rate(field: Int, written: Str) -> (Text, Text) {
+  (name, given, path) = [
+    ("work_rate", "1000.05", "cast[0].contract.work_rate"),
+    ("wait_rate", "500", "cast[0].contract.wait_rate"),
+    ("work_rate", "9", "cast[1].contract.work_rate"),
+    ("wait_rate", "8", "cast[1].contract.wait_rate"),
+    ("rate", "0.5", "cast[1].contract.travel.rate"),
+  ][field]
+  (two_actors.replace("\"{name}\": {given}", "\"{name}\": {written}"), path)
+}
+
+// Each list has the ways to type one letter.
+const letters: List<List<Text>> = [
+  ["i", "I", "ı", "İ", "I\u{307}", "i\u{307}", "ı\u{307}"],
+  ["í", "Í", "I\u{301}", "ı\u{301}", "İ\u{301}"],
+  ["ị", "Ị", "ı\u{323}", "İ\u{323}", "I\u{323}\u{307}"],
+  ["í\u{307}"],
+  ["î", "Î", "i\u{302}"],
+  ["z", "Z"],
+  ["ż", "Ż", "z\u{307}"],
+  ["ş", "Ş", "S\u{327}"],
+  ["s", "S"],
+]
+
+// --- What a schedule holds ---
+
 test "days go in date order, with room for travel, and each actor is in a day's cast once" {
   schedule = read_schedule(two_actors)
   expect "{schedule.first_date}" == "2027-02-27"
@@ -12,14 +39,6 @@ test "days go in date order, with room for travel, and each actor is in a day's 
     == [none, Shoot(["1"], [0]), none, Shoot(["1", "2A"], [0, 1], is_locked: true), none]
   expect schedule.days[3]?.cast == [0, 1]
   expect schedule.rows().map(row => row.total()) == [200_010, 1000]
-}
-
-test "the longest trip fits at both ends, whoever it belongs to, and all of it is paid" {
-  source =
-    two_actors.replace(`"wait_rate": 500`, `"wait_rate": 500, "travel": {"days": 3, "rate": 1}`)
-  schedule = read_schedule(source)
-  expect "{schedule.first_date}" == "2027-02-25" and schedule.days.size == 9
-  expect schedule.rows().map(row => row.cost(:travel)) == [600, 100]
 }
 
 test "each term of a contract is read" {
@@ -38,14 +57,6 @@ test "each term of a contract is read" {
   }
 }
 
-test "names that are repeated or unknown are refused" {
-  expect refusal(`"name": "Bo"`, `"name": "zoë"`) == `"zoë" is in the cast twice`
-  expect refusal(`["Bo",`, `["Al",`) == `scene 2A needs "Al", who isn't in the cast`
-  expect refusal(`"id": "2A"`, `"id": "1"`) == "scene 1 is listed twice"
-  expect refusal(`["1"]`, `["3"]`) == "2027-02-28 has scene 3, which isn't in the scenes"
-  expect refusal("2027-02-28", "2027-03-02") == "2027-03-02 is listed twice"
-}
-
 test "a scene has its orders as written, and a location that's matched as an actor is" {
   schedule = read_schedule(pier)
   expect schedule.locations == [
@@ -60,11 +71,78 @@ test "a scene has its orders as written, and a location that's matched as an act
   ]
 }
 
+// --- The calendar ---
+
+test "the longest trip fits at both ends, whoever it belongs to, and all of it is paid" {
+  source =
+    two_actors.replace(`"wait_rate": 500`, `"wait_rate": 500, "travel": {"days": 3, "rate": 1}`)
+  schedule = read_schedule(source)
+  expect "{schedule.first_date}" == "2027-02-25" and schedule.days.size == 9
+  expect schedule.rows().map(row => row.cost(:travel)) == [600, 100]
+}
+
+test "a schedule needs a shooting day" {
+  expect read_schedule(`{"cast": [], "scenes": [], "days": []}`) fails Invalid {
+    message: "there are no shooting days",
+  }
+}
+
+test "a calendar that's too long is refused with its dates, as far as there are dates to give" {
+  expect refusal("2027-02-28", "0027-02-28")
+    == "the calendar would run from 0027-02-27 to 2027-03-03, which is 730490 days, and the most is 1830"
+  expect refusal(`"days": 1`, `"days": 740405`)
+    == "the calendar would run from 0000-01-01 to 4054-04-29, which is 1480813 days, and the most is 1830"
+  expect refusal(`"days": 1`, `"days": 740406`) == "the travel days run off the calendar"
+}
+
+// --- Names, scenes and orders ---
+
+test "names that are repeated or unknown are refused" {
+  expect refusal(`"name": "Bo"`, `"name": "zoë"`) == `"zoë" is in the cast twice`
+  expect refusal(`["Bo",`, `["Al",`) == `scene 2A needs "Al", who isn't in the cast`
+  expect refusal(`"id": "2A"`, `"id": "1"`) == "scene 1 is listed twice"
+  expect refusal(`["1"]`, `["3"]`) == "2027-02-28 has scene 3, which isn't in the scenes"
+  expect refusal("2027-02-28", "2027-03-02") == "2027-03-02 is listed twice"
+}
+
 test "a location that's unknown, blank or doubled is refused" {
   expect refusal(" the PIER", "Pier", pier) == `scene 4 is at "Pier", which isn't in the locations`
   expect refusal(" the PIER", " ", pier) == `"scenes[1].location": can't be blank`
   expect refusal("Café", "", pier) == `"locations[0].name": can't be blank`
   expect refusal("Café", "the pier ", pier) == `"The pier" is in the locations twice`
+}
+
+test "two names are one actor or location just when they have the same letters" {
+  (one, other) = (each(0..letters.size), each(0..letters.size))
+  before = each("", "Ali")
+  listed = "{before}{letters[one][each(0..letters[one].size)]}k"
+  named = "{before}{letters[other][each(0..letters[other].size)]}k"
+
+  actor = two_actors.replace(`"name": "Bo"`, "\"name\": \"{listed}\"")
+  place = pier.replace("The pier", listed)
+  outcomes = [
+    refusal(`["Bo",`, "[\"{named}\",", actor),
+    refusal(" the PIER", named, place),
+    refusal("Zoë", named, actor.replace("ZOË", "Zoë").replace(`"Bo"`, "\"{listed}\"")),
+    refusal("Café", named, place.replace(`CAFE\u0301`, named).replace(" the PIER", listed)),
+  ]
+
+  expect outcomes
+    == if one == other {
+      [
+        "accepted",
+        "accepted",
+        "\"{listed}\" is in the cast twice",
+        "\"{listed}\" is in the locations twice",
+      ]
+    } else {
+      [
+        "scene 2A needs \"{named}\", who isn't in the cast",
+        "scene 4 is at \"{named}\", which isn't in the locations",
+        "accepted",
+        "accepted",
+      ]
+    }
 }
 
 test "a scene can't come after itself or an unknown scene, but a circle is accepted" {
@@ -73,6 +151,8 @@ test "a scene can't come after itself or an unknown scene, but a circle is accep
     == "scene 4 comes after scene 44, which isn't in the scenes"
   expect refusal(`"id": "3"`, `"id": "3", "after": ["4"]`, pier) == "accepted"
 }
+
+// --- Terms and rates ---
 
 test "a term that's misspelled or out of range is refused" {
   expect refusal("release_gap", "release")
@@ -87,39 +167,6 @@ test "a term that's misspelled or out of range is refused" {
   expect refusal("1000.05", "90000000000000000") == "the rates are too large to add up"
   expect refusal(`"days": 1`, `"days": 9223372036854775807`)
     == "the travel days run off the calendar"
-}
-
-test "a calendar that's too long is refused with its dates, as far as there are dates to give" {
-  expect refusal("2027-02-28", "0027-02-28")
-    == "the calendar would run from 0027-02-27 to 2027-03-03, which is 730490 days, and the most is 1830"
-  expect refusal(`"days": 1`, `"days": 740405`)
-    == "the calendar would run from 0000-01-01 to 4054-04-29, which is 1480813 days, and the most is 1830"
-  expect refusal(`"days": 1`, `"days": 740406`) == "the travel days run off the calendar"
-}
-
-test "a schedule needs a shooting day" {
-  expect read_schedule(`{"cast": [], "scenes": [], "days": []}`) fails Invalid {
-    message: "there are no shooting days",
-  }
-}
-
-test "damaged input is read or refused, and never panics" (position: u16, new_byte: u8?) {
-  var source = copy two_actors.bytes
-  index = Int(position) % source.size
-  if new_byte is some(byte) { source[index] = byte } else { source.truncate(index) }
-  _ = read_schedule(source) catch _ { return }
-}
-
-// The sample, with one of its rates written another way, and that field's path.
-fn with_rate(field: Int, written: Str) -> (Text, Text) {
-  (name, given, path) = [
-    ("work_rate", "1000.05", "cast[0].contract.work_rate"),
-    ("wait_rate", "500", "cast[0].contract.wait_rate"),
-    ("work_rate", "9", "cast[1].contract.work_rate"),
-    ("wait_rate", "8", "cast[1].contract.wait_rate"),
-    ("rate", "0.5", "cast[1].contract.travel.rate"),
-  ][field]
-  (two_actors.replace("\"{name}\": {given}", "\"{name}\": {written}"), path)
 }
 
 test "a rate is paid as it's written with up to two places, and refused with any more" {
@@ -168,48 +215,11 @@ test "a number with an exponent goes by its value" {
   expect refusal("1000.05", "1.255e0") == `"cast[0].contract.work_rate": is out of range`
 }
 
-// Each list has the ways to type one letter.
-const letters: List<List<Text>> = [
-  ["i", "I", "ı", "İ", "I\u{307}", "i\u{307}", "ı\u{307}"],
-  ["í", "Í", "I\u{301}", "ı\u{301}", "İ\u{301}"],
-  ["ị", "Ị", "ı\u{323}", "İ\u{323}", "I\u{323}\u{307}"],
-  ["í\u{307}"],
-  ["î", "Î", "i\u{302}"],
-  ["z", "Z"],
-  ["ż", "Ż", "z\u{307}"],
-  ["ş", "Ş", "S\u{327}"],
-  ["s", "S"],
-]
+// --- Any input ---
 
-test "two names are one actor or location just when they have the same letters" {
-  (one, other) = (each(0..letters.size), each(0..letters.size))
-  before = each("", "Ali")
-  listed = "{before}{letters[one][each(0..letters[one].size)]}k"
-  named = "{before}{letters[other][each(0..letters[other].size)]}k"
-
-  actor = two_actors.replace(`"name": "Bo"`, "\"name\": \"{listed}\"")
-  place = pier.replace("The pier", listed)
-  outcomes = [
-    refusal(`["Bo",`, "[\"{named}\",", actor),
-    refusal(" the PIER", named, place),
-    refusal("Zoë", named, actor.replace("ZOË", "Zoë").replace(`"Bo"`, "\"{listed}\"")),
-    refusal("Café", named, place.replace(`CAFE\u0301`, named).replace(" the PIER", listed)),
-  ]
-
-  expect outcomes
-    == if one == other {
-      [
-        "accepted",
-        "accepted",
-        "\"{listed}\" is in the cast twice",
-        "\"{listed}\" is in the locations twice",
-      ]
-    } else {
-      [
-        "scene 2A needs \"{named}\", who isn't in the cast",
-        "scene 4 is at \"{named}\", which isn't in the locations",
-        "accepted",
-        "accepted",
-      ]
-    }
+test "damaged input is read or refused, and never panics" (position: u16, new_byte: u8?) {
+  var source = copy two_actors.bytes
+  index = Int(position) % source.size
+  if new_byte is some(byte) { source[index] = byte } else { source.truncate(index) }
+  _ = read_schedule(source) catch _ { return }
 }
