@@ -1,6 +1,7 @@
 import ./productions { pier, two_actors }
 
-fn refusal(old_text: Str, new_text: Str, source: Str = two_actors) -> Text {
+// Reads the source with one text replaced. Returns the refusal's words, or "accepted".
+fn verdict_on(old_text: Str, new_text: Str, source: Str = two_actors) -> Text {
   _ = read_schedule(source.replace(old_text, new_text)) catch e { return e.message }
   "accepted"
 }
@@ -88,28 +89,29 @@ test "a schedule needs a shooting day" {
 }
 
 test "a calendar that's too long is refused with its dates, as far as there are dates to give" {
-  expect refusal("2027-02-28", "0027-02-28")
+  expect verdict_on("2027-02-28", "0027-02-28")
     == "the calendar would run from 0027-02-27 to 2027-03-03, which is 730490 days, and the most is 1830"
-  expect refusal(`"days": 1`, `"days": 740405`)
+  expect verdict_on(`"days": 1`, `"days": 740405`)
     == "the calendar would run from 0000-01-01 to 4054-04-29, which is 1480813 days, and the most is 1830"
-  expect refusal(`"days": 1`, `"days": 740406`) == "the travel days run off the calendar"
+  expect verdict_on(`"days": 1`, `"days": 740406`) == "the travel days run off the calendar"
 }
 
 // --- Names, scenes and orders ---
 
 test "names that are repeated or unknown are refused" {
-  expect refusal(`"name": "Bo"`, `"name": "zoë"`) == `"zoë" is in the cast twice`
-  expect refusal(`["Bo",`, `["Al",`) == `scene 2A needs "Al", who isn't in the cast`
-  expect refusal(`"id": "2A"`, `"id": "1"`) == "scene 1 is listed twice"
-  expect refusal(`["1"]`, `["3"]`) == "2027-02-28 has scene 3, which isn't in the scenes"
-  expect refusal("2027-02-28", "2027-03-02") == "2027-03-02 is listed twice"
+  expect verdict_on(`"name": "Bo"`, `"name": "zoë"`) == `"zoë" is in the cast twice`
+  expect verdict_on(`["Bo",`, `["Al",`) == `scene 2A needs "Al", who isn't in the cast`
+  expect verdict_on(`"id": "2A"`, `"id": "1"`) == "scene 1 is listed twice"
+  expect verdict_on(`["1"]`, `["3"]`) == "2027-02-28 has scene 3, which isn't in the scenes"
+  expect verdict_on("2027-02-28", "2027-03-02") == "2027-03-02 is listed twice"
 }
 
 test "a location that's unknown, blank or doubled is refused" {
-  expect refusal(" the PIER", "Pier", pier) == `scene 4 is at "Pier", which isn't in the locations`
-  expect refusal(" the PIER", " ", pier) == `"scenes[1].location": can't be blank`
-  expect refusal("Café", "", pier) == `"locations[0].name": can't be blank`
-  expect refusal("Café", "the pier ", pier) == `"The pier" is in the locations twice`
+  expect verdict_on(" the PIER", "Pier", pier)
+    == `scene 4 is at "Pier", which isn't in the locations`
+  expect verdict_on(" the PIER", " ", pier) == `"scenes[1].location": can't be blank`
+  expect verdict_on("Café", "", pier) == `"locations[0].name": can't be blank`
+  expect verdict_on("Café", "the pier ", pier) == `"The pier" is in the locations twice`
 }
 
 test "two names are one actor or location just when they have the same letters" {
@@ -121,10 +123,10 @@ test "two names are one actor or location just when they have the same letters" 
   actor = two_actors.replace(`"name": "Bo"`, "\"name\": \"{listed}\"")
   place = pier.replace("The pier", listed)
   outcomes = [
-    refusal(`["Bo",`, "[\"{named}\",", actor),
-    refusal(" the PIER", named, place),
-    refusal("Zoë", named, actor.replace("ZOË", "Zoë").replace(`"Bo"`, "\"{listed}\"")),
-    refusal("Café", named, place.replace(`CAFE\u0301`, named).replace(" the PIER", listed)),
+    verdict_on(`["Bo",`, "[\"{named}\",", actor),
+    verdict_on(" the PIER", named, place),
+    verdict_on("Zoë", named, actor.replace("ZOË", "Zoë").replace(`"Bo"`, "\"{listed}\"")),
+    verdict_on("Café", named, place.replace(`CAFE\u0301`, named).replace(" the PIER", listed)),
   ]
 
   expect outcomes
@@ -146,26 +148,27 @@ test "two names are one actor or location just when they have the same letters" 
 }
 
 test "a scene can't come after itself or an unknown scene, but a circle is accepted" {
-  expect refusal(`"3", "1"`, `"3", "4"`, pier) == "scene 4 can't come after itself"
-  expect refusal(`"3", "1"`, `"3", "44"`, pier)
+  expect verdict_on(`"3", "1"`, `"3", "4"`, pier) == "scene 4 can't come after itself"
+  expect verdict_on(`"3", "1"`, `"3", "44"`, pier)
     == "scene 4 comes after scene 44, which isn't in the scenes"
-  expect refusal(`"id": "3"`, `"id": "3", "after": ["4"]`, pier) == "accepted"
+  expect verdict_on(`"id": "3"`, `"id": "3", "after": ["4"]`, pier) == "accepted"
 }
 
 // --- Terms and rates ---
 
 test "a term that's misspelled or out of range is refused" {
-  expect refusal("release_gap", "release")
+  expect verdict_on("release_gap", "release")
     == `"cast[1].contract.release": line 6: the name at column 9 isn't allowed here. Did you mean release_gap?`
-  expect refusal("1000.05", "1000.055")
+  expect verdict_on("1000.05", "1000.055")
     == `"cast[0].contract.work_rate": must have at most 2 digits after the point`
-  expect refusal("1000.05", "-1") == `"cast[0].contract.work_rate": can't be negative`
-  expect refusal(`: 7`, `: 0`) == `"cast[1].contract.release_gap": must be at least 1`
-  expect refusal("2027-02-01/", "2027-04-01/")
+  expect verdict_on("1000.05", "-1") == `"cast[0].contract.work_rate": can't be negative`
+  expect verdict_on(`: 7`, `: 0`) == `"cast[1].contract.release_gap": must be at least 1`
+  expect verdict_on("2027-02-01/", "2027-04-01/")
     == `"cast[1].unavailable[0]": must be a date, or two in order, as in 2027-03-01/2027-03-05`
-  expect refusal("2027-02-28", "2027-02-29") == `"days[1].date": must be a date, such as 2026-01-02`
-  expect refusal("1000.05", "90000000000000000") == "the rates are too large to add up"
-  expect refusal(`"days": 1`, `"days": 9223372036854775807`)
+  expect verdict_on("2027-02-28", "2027-02-29")
+    == `"days[1].date": must be a date, such as 2026-01-02`
+  expect verdict_on("1000.05", "90000000000000000") == "the rates are too large to add up"
+  expect verdict_on(`"days": 1`, `"days": 9223372036854775807`)
     == "the travel days run off the calendar"
 }
 
@@ -204,7 +207,7 @@ test "a rate is paid as it's written with up to two places, and refused with any
 test "a third place is refused in the same words whatever its digit, if the rate is bad anyway" {
   start = each("-1.20", `"-1.20`, "99999999999999999999.00", `"+1.20`, `".20`, `"1.200.00`)
   end = if start.starts_with("\"") { "\"" } else { "" }
-  expect refusal("1000.05", "{start}0{end}") == refusal("1000.05", "{start}5{end}")
+  expect verdict_on("1000.05", "{start}0{end}") == verdict_on("1000.05", "{start}5{end}")
 }
 
 test "a number with an exponent goes by its value" {
@@ -212,7 +215,7 @@ test "a number with an exponent goes by its value" {
     expect read_schedule(with_rate(0, written).0).actors[0].contract.work_rate == cents
   }
 
-  expect refusal("1000.05", "1.255e0") == `"cast[0].contract.work_rate": is out of range`
+  expect verdict_on("1000.05", "1.255e0") == `"cast[0].contract.work_rate": is out of range`
 }
 
 // --- Any input ---

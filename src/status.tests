@@ -1,3 +1,5 @@
+import ./samples { local }
+
 // In these tests a calendar has x for a call, . for a shooting day without one, and _ for a day
 // off.
 fn statuses_for(contract: Contract, calendar: Str) -> Text {
@@ -19,41 +21,41 @@ table letter(status: Status) -> Str {
   :released => "r"
 }
 
-const local = Contract { work_rate: 100, wait_rate: 50, release_gap: 3 }
-const visitor = Contract { ..local, travel_days: 2 }
+const short_minimum = Contract { ..local, release_gap: 3 }
+const two_day_trip = Contract { ..short_minimum, travel_days: 2 }
+
+// Going home and back costs as much as three days of waiting.
+const thrifty = Contract { ..short_minimum, travel_days: 1, travel_rate: 150, cheapest_gaps: true }
 
 test "a gap that just meets the minimum is a release, and one a day shorter is not" {
-  expect statuses_for(local, ".x..x...x.") == " WhhWrrrW "
+  expect statuses_for(short_minimum, ".x..x...x.") == " WhhWrrrW "
 }
 
 test "a contract with no minimum never releases" {
-  expect statuses_for(Contract { ..local, release_gap: none }, "x.......x") == "WhhhhhhhW"
+  expect statuses_for(Contract { ..short_minimum, release_gap: none }, "x.......x") == "WhhhhhhhW"
 }
 
 test "days off count toward a gap, and are paid only if the contract says so" {
-  expect statuses_for(local, "x__x.__x") == "W__WrrrW"
-  expect statuses_for(Contract { ..local, pays_days_off: true }, "x__x.__x") == "WhhWrrrW"
+  expect statuses_for(short_minimum, "x__x.__x") == "W__WrrrW"
+  expect statuses_for(Contract { ..short_minimum, pays_days_off: true }, "x__x.__x") == "WhhWrrrW"
 }
 
 test "travel comes before and after each stay, even on a day off" {
-  expect statuses_for(visitor, ".__x.....x...") == " TTWTTrTTWTT "
+  expect statuses_for(two_day_trip, ".__x.....x...") == " TTWTTrTTWTT "
 }
 
 test "a gap that the trip would use up is spent waiting" {
-  expect statuses_for(visitor, "..x....x..") == "TTWhhhhWTT"
+  expect statuses_for(two_day_trip, "..x....x..") == "TTWhhhhWTT"
 }
 
 test "an actor with no scenes is never engaged" {
-  expect statuses_for(visitor, "._.") == "   "
-  expect statuses_for(visitor, "") == ""
+  expect statuses_for(two_day_trip, "._.") == "   "
+  expect statuses_for(two_day_trip, "") == ""
 }
-
-// Going home and back costs as much as three days of waiting.
-const thrifty = Contract { ..local, travel_days: 1, travel_rate: 75, cheapest_gaps: true }
 
 test "with cheapest gaps each gap goes the cheaper way, and a tie goes home" {
   expect statuses_for(thrifty, "_x.__.x.__..x....x_") == "TWh__hWTrrrTWTrrTWT"
-  expect statuses_for(Contract { ..thrifty, travel_rate: 76 }, "_x...x_") == "TWhhhWT"
+  expect statuses_for(Contract { ..thrifty, travel_rate: 151 }, "_x...x_") == "TWhhhWT"
 }
 
 test "days off add to the cost of holding only if they're paid" {
@@ -62,7 +64,7 @@ test "days off add to the cost of holding only if they're paid" {
 }
 
 test "going home is free with no travel, so it ties with unpaid days off" {
-  expect statuses_for(Contract { ..local, cheapest_gaps: true }, "x___x...x") == "WrrrWrrrW"
+  expect statuses_for(Contract { ..short_minimum, cheapest_gaps: true }, "x___x...x") == "WrrrWrrrW"
 }
 
 test "however cheap going home is, it needs the contract's minimum and a day at home" {
