@@ -30,6 +30,7 @@ try() {
       cmp -s files/plan.json "$original" || complain "changed the schedule"
       [ "$code" = "$wanted" ] || complain "exited with $code, and not $wanted"
       [ "$code" != 0 ] || cmp -s "files/$out" "wanted$option" || complain "didn't save it"
+      [ "$code" != 3 ] || grep -qF "the $noun wasn't written" err || complain "blamed another file"
     done
   done
 }
@@ -40,7 +41,8 @@ complain() {
   failed=1
 }
 
-for option in -o --revised; do
+for output in "-o chart" "--revised revised schedule"; do
+  option=${output%% *} noun=${output#* }
   try 0 new.svg
   try 2 plan.json ../files/plan.json "$PWD/files/plan.json" soft hard
   try 3 . nowhere/new.svg plan.json/new.svg loop loop/new.svg "$(printf %0300d 0)"

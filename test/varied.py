@@ -18,6 +18,26 @@ TOP = pathlib.Path(__file__).resolve().parent.parent
 # These run over a year's end, a leap day and an ordinary February, and far into the future.
 STARTS = ["2026-12-22", "2028-02-20", "2027-02-20", "9000-06-25"]
 
+# The productions have to reach each of these at least ten times.
+SITUATIONS = {
+    # Statuses and gaps
+    "work", "travel", "wait", "rest", "released", "no cast",
+    "a gap of just the minimum", "a gap a day short", "a gap that travel uses up",
+    # Swaps and plans
+    "a swap", "no swap", "a swap that needs the calendar's first day",
+    "a plan that's cut short", "a plan that runs out",
+    # Trouble in the given schedule
+    "a clash with work", "a clash with travel",
+    "a shut location that stays", "a shut location that is mended",
+    "a broken order that stays", "a broken order that is mended",
+    # Far-off entries
+    "one far-off entry", "several far-off entries", "a location's far-off entry",
+    "an entry 180 days before", "an entry 181 days before", "an entry 180 days after", "an entry 181 days after",
+    # What `cheapest_gaps` decides
+    "a cheaper hold", "a cheaper trip", "a tie", "a cheaper trip that the minimum forbids",
+    "a clash that goes with its trip", "a swap that the cheaper ways change", "a swap that a trip no longer rules out",
+}
+
 
 def make_contract(rng):
     def rate():
@@ -208,5 +228,6 @@ for (name, source), most in zip(productions(), itertools.cycle([2, 3, 99])):
     if len(swaps) > 1:
         seen["a plan that's cut short" if len(swaps) == most else "a plan that runs out"] += 1
 
-# The productions really do reach each of the five statuses, and the 29 other cases above.
-assert len(seen) == 34 and min(seen.values()) >= 10, seen
+rare = {name: seen[name] for name in SITUATIONS if seen[name] < 10}
+assert not rare, f"too few productions reach {rare}"
+assert seen.keys() <= SITUATIONS, f"SITUATIONS leaves out {seen.keys() - SITUATIONS}"
