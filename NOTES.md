@@ -26,7 +26,6 @@ None.
 
 ### Costs and swaps
 - An actor who is in several of a day's scenes is paid for that day once.
-- Of swaps that save the same, the one with the earliest first day is suggested, and then the earliest second day.
 - A scene that's on both days of a swap counts as on its two days, so its broken order or shut location rules the swap out.
 - `--swaps` takes up to 2^63 − 1.
 
