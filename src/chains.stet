@@ -111,7 +111,6 @@ pub fn Chains.earlier_scenes(self, schedule: Schedule, later: Text) -> List<Text
 
   ends = reached.filter(at => @onward[at] is none and scenes.key_at(at) != later).sorted()
   chained = ends.map<Text>(at => scenes.key_at(at))
-  prove every at in ends { chained.has(scenes.key_at(at)) }
   prove every earlier: Text {
     if comes_after(schedule, later, earlier) and not scene.after.has(earlier) {
       scenes.position(earlier) is some(at) and ends.has(at) and chained.has(earlier)
@@ -151,6 +150,7 @@ fn reach(onward: [List<Size>?], starts: [Size]) -> List<Size> {
   while done < reached.size {
     if onward[reached[done]] is some(named) {
       for k, next in named {
+        // The marks only save looking through `reached`.
         invariant every at in 0..onward.size {
           if is_added[at] { reached.has(at) }
         }

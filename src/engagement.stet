@@ -57,11 +57,7 @@ fn count_shoots(days: [Shoot?]) -> List<Size> {
 
   var shoots_before = List<Size>(), shoots = 0
   for day, planned in days {
-    invariant shoots_before.size == day
     invariant every actor: Int { shoots == shoots_until(calls_in(days, actor), day) }
-    invariant every done in 0..day, actor: Int {
-      shoots_before[done] == shoots_until(calls_in(days, actor), done)
-    }
 
     shoots_before.push(shoots)
     if planned is not none { shoots += 1 }

@@ -55,6 +55,8 @@ fn schedule_for(production: Production) -> Schedule {
   var days = List.filled_by<Shoot?>(day_count, _ => none)
   for entry in production.days {
     invariant days.size == day_count and casts_only(production.cast.size, days)
+
+    // Each shooting day so far has room for anyone's trips, as a Schedule requires.
     invariant every day in 0..day_count, member in production.cast {
       if days[day] is not none { trip_days(member) <= day < day_count - trip_days(member) }
     }

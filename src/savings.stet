@@ -99,7 +99,11 @@ fn Savings.gap_cost(self, actor: Size, previous: Size?, next: Size?) -> Int {
 
   (some(before), some(after)) = (previous, next) else return 0
   engagement = @engagements[actor]
+
+  // The engagement counts shooting days in its calls, and the claim counts them in the calendar.
   proof shoots_agree(engagement.person.contract, @schedule.days, engagement.calls, before + 1)
+
+  // They agree at the gap's other end too.
   proof shoots_agree(engagement.person.contract, @schedule.days, engagement.calls, after)
   engagement.person.contract.gap_cost(engagement.gap(before, after))
 }

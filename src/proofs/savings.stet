@@ -160,9 +160,11 @@ proof fn pay_with_one_more_call(contract: Contract, days: [Shoot?], others: [Cal
   pay_of_stretch(contract, days, calls, day, after)
   prove pay_between(contract, calls, day, day + 1) == contract.work_rate
 
-  // Each calendar's pay is the sum of those pieces.
+  // The pay without the call is the sum of those pieces.
   pay_splits(contract, others, 0, before + 1, after)
   pay_splits(contract, others, 0, after, others.size)
+
+  // So is the pay with it.
   pay_splits(contract, calls, 0, day + 1, after)
 }
 
