@@ -197,9 +197,9 @@ Other files, unreadable ones, devices and pipes don't get that protection. Nor d
 ## How long it takes
 
 Two years of a daily serial, with 520 shooting days and 300 actors, are charted in about a second.
-Shooting on nearly all of 1830 dates takes about ten. Each further swap of a plan takes about as long
-again, and the plan isn't printed until it ends, so a whole plan for a long serial can take minutes.
-Long chains of orders through scenes on no day add to that.
+The same cast shooting on nearly all of 1830 dates takes about ten seconds. Each further swap of a
+plan takes about as long again, and the plan isn't printed until it ends, so a whole plan for a long
+serial can take minutes. Long chains of orders through scenes on no day add to that.
 
 ## How sure you can be
 
