@@ -109,8 +109,9 @@ pub fn Engagement.neighbors(self, day: Size, without: Size) -> (Size?, Size?) {
   position = days.partition_point(work => work < day)
   before = position - 1
   after = if days.get(position) == day { position + 1 } else { position }
-  previous = days.get(if days.get(before) == without { before - 1 } else { before })
-  next = days.get(if days.get(after) == without { after + 1 } else { after })
+  (previous, next) = (days.get(before), days.get(after))
+  if previous == without { return (days.get(before - 1), next) }
+  if next == without { return (previous, days.get(after + 1)) }
   (previous, next)
 }
 
